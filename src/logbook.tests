@@ -1,0 +1,58 @@
+const pause = Rest { name: "pause", length: 30, activities: [:off, :wait] }
+const sleep = Rest { name: "sleep", length: 600, activities: [:off] }
+
+const stint = Clock { name: "stint", limit: 480, counts: [:drive], reset_by: [pause] }
+const duty = Clock { name: "duty", limit: 660, counts: [:drive, :work], reset_by: [sleep] }
+const rolling = Clock { name: "rolling", limit: 60, counts: [:drive], window: 100 }
+
+fn logbook_after(clocks: [Clock], spans: [(Activity, Int)]) -> Logbook {
+  var book = Logbook(Rules { clocks }, 0)
+  for (activity, length) in spans {
+    for _ in 0..length { book.record(activity) }
+  }
+
+  book
+}
+
+test "a clock counts only its own activities" {
+  book = logbook_after([stint, duty], [(:work, 15), (:drive, 60), (:wait, 10)])
+  expect book.readings() == [60, 75]
+  expect book.now() == 85
+}
+
+test "a rest resets only the clocks that name it" {
+  expect logbook_after([stint, duty], [(:drive, 60), (:off, 599)]).readings() == [0, 60]
+  expect logbook_after([stint, duty], [(:drive, 60), (:off, 600)]).readings() == [0, 0]
+}
+
+test "a rest that's a minute short or is interrupted resets nothing" {
+  expect logbook_after([stint], [(:drive, 60), (:off, 29)]).readings() == [60]
+  expect logbook_after([stint], [(:drive, 60), (:off, 29), (:work, 1), (:off, 29)]).readings()
+    == [60]
+}
+
+test "waiting is part of only the rests that list it" {
+  expect logbook_after([stint, duty], [(:drive, 60), (:wait, 20), (:off, 10)]).readings() == [0, 60]
+  expect logbook_after([stint, duty], [(:drive, 60), (:wait, 2000)]).readings() == [0, 60]
+}
+
+test "minutes leave a window one at a time" {
+  expect logbook_after([rolling], [(:drive, 60), (:off, 40)]).readings() == [60]
+  expect logbook_after([rolling], [(:drive, 60), (:off, 41)]).readings() == [59]
+  expect logbook_after([rolling], [(:drive, 60), (:off, 100)]).readings() == [0]
+}
+
+test "minutes from before a reset don't leave the window a second time" {
+  clock = Clock { ..rolling, reset_by: [pause] }
+  expect logbook_after([clock], [(:drive, 60), (:off, 30), (:drive, 50)]).readings() == [50]
+}
+
+test "driving may reach a limit but not pass it" {
+  expect not logbook_after([stint], [(:drive, 479)]).is_stopped_by(0)
+  expect logbook_after([stint], [(:drive, 480)]).is_stopped_by(0)
+}
+
+test "a full window allows driving once old driving leaves it as fast" {
+  expect logbook_after([rolling], [(:drive, 60), (:off, 39)]).is_stopped_by(0)
+  expect not logbook_after([rolling], [(:drive, 60), (:off, 40)]).is_stopped_by(0)
+}
