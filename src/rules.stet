@@ -19,6 +19,12 @@ pub data Clock {
 
 pub data Rules { rests: List<Rest> = [], clocks: List<Clock> = [] }
 
+// Whether enough time off duty is sure to empty the clock.
+pub fn Clock.is_cleared_by_time_off(self) -> Bool {
+  @reset_by.any(rest => rest.activities.has(:off))
+    or (@window is not none and not @counts.has(:off))
+}
+
 // Whether the log ends with the whole of this rest.
 pub spec fn ends_with_rest(log: [Activity], rest: Rest) -> Bool {
   log.size >= rest.length

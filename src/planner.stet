@@ -1,0 +1,159 @@
+// Carries out a trip a minute at a time, driving whenever every clock allows it.
+import ./logbook { Logbook }
+import ./minutes { Instant, Length, last_instant }
+import ./rules { Activity, forbids_driving }
+import ./schedule {
+  Span, Stage, after_spans, after_stages, does_its_step, driving_time, extended, is_legal_drive,
+  is_needed_rest, is_only, may_all_follow, may_follow,
+}
+import ./trip { Step }
+
+pub type PlanError =
+  | stuck(clock: Text, at: Instant)  // The clock forbids driving, and time off can't change that.
+  | past_calendar
+
+// Returns a stage for each step, starting where the logbook ends, and adds the trip to the logbook.
+pub fn plan(edit book: Logbook, steps: [Step]) -> List<Stage> {
+  claim if succeeds {
+    result.size == steps.size and every at, stage in result {
+      log = after_stages(old book.log, result[..at])
+      stage.step == steps[at]
+        and stage.start == old book.began + log.size
+        and does_its_step(stage)
+        and may_all_follow(stage.spans, log, old book.began, old book.rules.clocks)
+    }
+  }
+
+  claim if succeeds {
+    continues(book, old book, after_stages(old book.log, result))
+  }
+
+  var stages = List<Stage>()
+  for step in steps { stages.push(carry_out(edit book, step)) }
+  stages
+}
+
+// Whether `book` is the `earlier` logbook with this log in place of its own.
+spec fn continues(book: Logbook, earlier: Logbook, log: [Activity]) -> Bool {
+  book.rules == earlier.rules and book.began == earlier.began and book.log == log
+}
+
+spec fn adds_span(book: Logbook, earlier: Logbook, span: Span) -> Bool {
+  continues(book, earlier, extended(earlier.log, span.activity, span.length))
+    and may_follow(span, earlier.log, earlier.began, earlier.rules.clocks)
+}
+
+spec fn adds_spans(book: Logbook, earlier: Logbook, spans: [Span]) -> Bool {
+  continues(book, earlier, after_spans(earlier.log, spans))
+    and may_all_follow(spans, earlier.log, earlier.began, earlier.rules.clocks)
+}
+
+fn carry_out(edit book: Logbook, step: Step) -> Stage {
+  claim if succeeds { result.step == step and result.start == old book.now() }
+  claim if succeeds {
+    does_its_step(result) and adds_spans(book, old book, result.spans)
+  }
+
+  start = book.now()
+  spans = match step.task {
+    :spend(:drive, length) => drive_leg(edit book, length)
+    :spend(activity, length) => stay_until(edit book, activity, start + length)
+  }
+
+  Stage { step, start, spans }
+}
+
+fn stay_until(edit book: Logbook, activity: Activity, end: Int) -> List<Span> {
+  require activity != :drive
+  claim if succeeds { adds_spans(book, old book, result) }
+  claim if succeeds { is_only(result, activity, end - old book.now()) }
+
+  start = book.now()
+  if end <= start { return [] }
+  if end > last_instant { fail PlanError.past_calendar }
+
+  for _ in start..end { book.record(activity) }
+  [Span { activity, start, length: end - start, forced_by: [], readings: book.readings() }]
+}
+
+fn drive_leg(edit book: Logbook, length: Length) -> List<Span> {
+  claim if succeeds {
+    adds_spans(book, old book, result) and driving_time(result) == length
+  }
+
+  claim if succeeds {
+    every span in result { span.activity == :drive or not span.forced_by.is_empty() }
+  }
+
+  var spans = List<Span>(), left: Int = length
+  while left > 0 {
+    invariant left >= 0 and driving_time(spans) + left == length
+
+    if book.now() + left > last_instant { fail PlanError.past_calendar }
+    span = if may_drive(book) { drive_piece(edit book, left) } else { take_rest(edit book) }
+    if span.activity == :drive { left -= span.length }
+    spans.push(span)
+  }
+
+  spans
+}
+
+fn may_drive(book: Logbook) -> Bool {
+  claim result == every clock in book.rules.clocks { not forbids_driving(book.log, clock) }
+
+  for index in 0..book.rules.clocks.size {
+    if book.is_stopped_by(index) { return false }
+  }
+
+  true
+}
+
+// Drives for `most` minutes, or until a clock forbids it.
+fn drive_piece(edit book: Logbook, most: Length) -> Span {
+  require may_drive(book), book.now() + most <= last_instant
+  claim adds_span(book, old book, result) and result.activity == :drive and result.length <= most
+
+  start = book.now()
+  var length = 0
+  while length < most and may_drive(book) {
+    book.record(:drive)
+    length += 1
+  }
+
+  Span { activity: :drive, start, length, forced_by: [], readings: book.readings() }
+}
+
+// Rests until the clocks that forbid driving now no longer do. A clock that counts time off may
+// fill up meanwhile. It then forces a span of its own, so the schedule shows what each clock costs.
+fn take_rest(edit book: Logbook) -> Span {
+  require not may_drive(book)
+  claim if succeeds {
+    adds_span(book, old book, result) and not result.forced_by.is_empty()
+  }
+
+  start = book.now()
+  forced_by = stopping_clocks(book)
+  for index in forced_by {
+    clock = book.rules.clocks[index]
+    if not clock.is_cleared_by_time_off() { fail PlanError.stuck(clock.name, start) }
+  }
+
+  var length = 0
+  while forced_by.any(index => book.is_stopped_by(index)) {
+    if book.now() == last_instant { fail PlanError.past_calendar }
+    book.record(:off)
+    length += 1
+  }
+
+  Span { activity: :off, start, length, forced_by, readings: book.readings() }
+}
+
+// The indexes of the clocks that forbid driving in the next minute.
+fn stopping_clocks(book: Logbook) -> List<Int> {
+  claim every index in result { 0 <= index < book.rules.clocks.size }
+  claim every index, clock in book.rules.clocks {
+    result.has(index) == forbids_driving(book.log, clock)
+  }
+
+  List.filled_by(book.rules.clocks.size, index => index).filter(index => book.is_stopped_by(index))
+}

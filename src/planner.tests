@@ -1,0 +1,90 @@
+import ./minutes { format_length }
+import ./rules { Clock, Rest, Rules }
+import ./trip { Task }
+
+const hour = 60
+const pause = Rest { name: "pause", length: 30, activities: [:off, :wait, :work] }
+const sleep = Rest { name: "sleep", length: 10 * hour, activities: [:off] }
+
+const stint = Clock { name: "stint", limit: 8 * hour, counts: [:drive], reset_by: [pause] }
+const daily = Clock { name: "daily", limit: 11 * hour, counts: [:drive], reset_by: [sleep] }
+
+const shift = Clock {
+  name: "shift",
+  limit: 14 * hour,
+  counts: [:drive, :work, :wait, :off],
+  reset_by: [sleep],
+}
+
+fn stages_of(clocks: [Clock], tasks: [Task], start: Instant = 0) -> List<Stage> {
+  var book = Logbook(Rules { clocks }, start)
+  plan(edit book, tasks.map(task => Step { task }))
+}
+
+// Each span's activity, its length and the clocks that forced it.
+fn outline(clocks: [Clock], tasks: [Task]) -> Text {
+  var rows = List<Text>()
+  for span in stages_of(clocks, tasks).flat_map(stage => stage.spans) {
+    causes = span.forced_by.map(index => " {clocks[index].name}").join("")
+    rows.push("{span.activity.name} {format_length(span.length)}{causes}")
+  }
+
+  rows.join(", ")
+}
+
+test "a leg that just fits needs no rest" {
+  expect outline([stint], [:spend(:drive, 8 * hour)]) == "drive 8:00"
+  expect outline([stint], [:spend(:drive, 8 * hour + 1)])
+    == "drive 8:00, off 0:30 stint, drive 0:01"
+}
+
+test "a long leg is interrupted by each clock in turn" {
+  expect outline([stint, daily, shift], [:spend(:drive, 12 * hour)])
+    == "drive 8:00, off 0:30 stint, drive 3:00, off 10:00 daily, drive 1:00"
+}
+
+test "clocks that fill together are both named" {
+  expect outline([daily, shift], [:spend(:work, 3 * hour), :spend(:drive, 12 * hour)])
+    == "work 3:00, drive 11:00, off 10:00 daily shift, drive 1:00"
+}
+
+test "a clock that fills during a break makes it longer, and the break counts toward its rest" {
+  expect outline([stint, shift], [:spend(:work, 345), :spend(:drive, 9 * hour)])
+    == "work 5:45, drive 8:00, off 0:30 stint, off 9:30 shift, drive 1:00"
+}
+
+test "work goes on past a limit, but the driving after it doesn't" {
+  expect outline([shift], [:spend(:work, 15 * hour), :spend(:drive, 1)])
+    == "work 15:00, off 10:00 shift, drive 0:01"
+}
+
+test "work that qualifies as a break saves taking one" {
+  expect outline([stint], [:spend(:drive, 8 * hour), :spend(:work, 30), :spend(:drive, hour)])
+    == "drive 8:00, work 0:30, drive 1:00"
+}
+
+test "a rolling window is waited out, unless a reset comes sooner" {
+  rolling = Clock { name: "rolling", limit: 10 * hour, counts: [:drive], window: 24 * hour }
+  leg = Task.spend(:drive, 12 * hour)
+  expect outline([rolling], [leg]) == "drive 10:00, off 14:00 rolling, drive 2:00"
+  expect outline([Clock { ..rolling, reset_by: [sleep] }], [leg])
+    == "drive 10:00, off 10:00 rolling, drive 2:00"
+}
+
+test "a clock that no time off clears stops the trip" {
+  inspection = Rest { name: "inspection", length: 15, activities: [:work] }
+  clock = each(
+    Clock { name: "total", limit: hour, counts: [:drive] },
+    Clock { name: "total", limit: hour, counts: [:drive], reset_by: [inspection] },
+    Clock { name: "total", limit: hour, counts: [:drive, :off], window: 2 * hour },
+  )
+  expect outline([clock], [:spend(:drive, hour)]) == "drive 1:00"
+  expect outline([clock], [:spend(:drive, hour + 1)]) fails :stuck("total", 60)
+}
+
+test "a trip can't run off the end of the calendar" {
+  start = last_instant - 490
+  expect stages_of([stint], [:spend(:work, 490)], start) succeeds
+  expect stages_of([stint], [:spend(each(:work, :drive), 491)], start) fails :past_calendar
+  expect stages_of([stint], [:spend(:drive, 481)], start) fails :past_calendar
+}

@@ -1,0 +1,98 @@
+// A planned trip, and what it takes for a plan to be right. The planner is proved to meet the spec
+// functions here.
+import ./minutes { Instant, Length }
+import ./rules { Activity, Clock, forbids_driving, reading }
+import ./trip { Step }
+
+// One activity without a pause, which is one row of the schedule.
+pub data Span {
+  activity: Activity,
+  start: Instant,
+  length: Length,
+  forced_by: List<Int>,  // The indexes of the clocks that forced this rest, if it was inserted.
+  readings: List<Int>,   // The minutes on each clock at the end.
+}
+
+// How one step of the trip was carried out.
+pub data Stage { step: Step, start: Instant, spans: List<Span> }
+
+pub spec fn extended(log: [Activity], activity: Activity, length: Int) -> [Activity] {
+  claim result.size == log.size + max(length, 0)
+
+  if length <= 0 { log } else { extended(log, activity, length - 1) + [activity] }
+}
+
+// The log of a driver who goes on to follow these spans.
+pub spec fn after_spans(log: [Activity], spans: [Span]) -> [Activity] {
+  claim result.size == log.size + spans.sum(span => span.length)
+
+  last = spans.last() else return log
+  extended(after_spans(log, spans[..spans.size - 1]), last.activity, last.length)
+}
+
+pub spec fn after_stages(log: [Activity], stages: [Stage]) -> [Activity] {
+  last = stages.last() else return log
+  after_spans(after_stages(log, stages[..stages.size - 1]), last.spans)
+}
+
+// Each of `length` minutes of driving ends with every clock within its limit.
+pub spec fn is_legal_drive(length: Int, log: [Activity], clocks: [Clock]) -> Bool {
+  every driven in 1..=length {
+    every clock in clocks { reading(extended(log, :drive, driven), clock) <= clock.limit }
+  }
+}
+
+// `forced_by` has exactly the clocks that forbid driving as the rest begins, and in each of its
+// minutes, one of them still does.
+pub spec fn is_needed_rest(
+  length: Int,
+  forced_by: [Int],
+  log: [Activity],
+  clocks: [Clock],
+) -> Bool {
+  (every index in forced_by { 0 <= index < clocks.size })
+    and (every index, clock in clocks { forced_by.has(index) == forbids_driving(log, clock) })
+    and every rested in 0..length {
+      any index in forced_by { forbids_driving(extended(log, :off, rested), clocks[index]) }
+    }
+}
+
+// Whether a span may come next, in a log whose first minute is at `began`.
+pub spec fn may_follow(span: Span, log: [Activity], began: Int, clocks: [Clock]) -> Bool {
+  span.start == began + log.size
+    and (span.activity != :drive or is_legal_drive(span.length, log, clocks))
+    and (span.forced_by.is_empty()
+      or (span.activity == :off and is_needed_rest(span.length, span.forced_by, log, clocks)))
+    and span.readings.size == clocks.size
+    and every index, clock in clocks {
+      span.readings[index] == reading(extended(log, span.activity, span.length), clock)
+    }
+}
+
+pub spec fn may_all_follow(spans: [Span], log: [Activity], began: Int, clocks: [Clock]) -> Bool {
+  every at, span in spans {
+    may_follow(span, after_spans(log, spans[..at]), began, clocks)
+  }
+}
+
+// The stage does what its step asks, and adds nothing but the forced rests in a leg.
+pub spec fn does_its_step(stage: Stage) -> Bool {
+  match stage.step.task {
+    :spend(:drive, length) => driving_time(stage.spans) == length
+      and every span in stage.spans { span.activity == :drive or not span.forced_by.is_empty() }
+    :spend(activity, length) => is_only(stage.spans, activity, length)
+  }
+}
+
+pub spec fn driving_time(spans: [Span]) -> Int {
+  spans.sum(span => if span.activity == :drive { span.length } else { 0 })
+}
+
+// There's one unforced span of this length, or no span if there's no time to fill.
+pub spec fn is_only(spans: [Span], activity: Activity, length: Int) -> Bool {
+  if length <= 0 { return spans.is_empty() }
+  spans is [span]
+    and span.activity == activity
+    and span.length == length
+    and span.forced_by.is_empty()
+}
