@@ -58,6 +58,8 @@ fn carry_out(edit book: Logbook, step: Step) -> Stage {
   spans = match step.task {
     :spend(:drive, length) => drive_leg(edit book, length)
     :spend(activity, length) => stay_until(edit book, activity, start + length)
+    :off_until(end) => stay_until(edit book, :off, end)
+    :appointment(slot) => stay_until(edit book, :wait, slot.opens else start)
   }
 
   Stage { step, start, spans }

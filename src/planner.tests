@@ -1,6 +1,6 @@
 import ./minutes { format_length }
 import ./rules { Clock, Rest, Rules }
-import ./trip { Task }
+import ./trip { Appointment, Task }
 
 const hour = 60
 const pause = Rest { name: "pause", length: 30, activities: [:off, :wait, :work] }
@@ -87,4 +87,38 @@ test "a trip can't run off the end of the calendar" {
   expect stages_of([stint], [:spend(:work, 490)], start) succeeds
   expect stages_of([stint], [:spend(each(:work, :drive), 491)], start) fails :past_calendar
   expect stages_of([stint], [:spend(:drive, 481)], start) fails :past_calendar
+}
+
+fn appointment(opens: Instant?, closes: Instant) -> Task {
+  :appointment(Appointment { opens, closes })
+}
+
+test "an early truck waits for its appointment, and any other doesn't" {
+  leg = Task.spend(:drive, hour)
+  expect outline([stint], [leg, appointment(90, 120)]) == "drive 1:00, wait 0:30"
+  expect outline([stint], [leg, appointment(each(none, 0, 60), 60)]) == "drive 1:00"
+  expect outline([stint], [leg, appointment(0, 30), leg]) == "drive 1:00, drive 1:00"
+}
+
+test "an appointment is kept as it closes, and missed a minute later" {
+  leg = Task.spend(:drive, hour)
+  expect stages_of([stint], [leg, appointment(0, 60)])[1].lateness() is none
+  expect stages_of([stint], [leg, appointment(0, 59)])[1].lateness() == 1
+}
+
+test "a forced rest can make the truck late" {
+  expect stages_of([stint], [:spend(:drive, 9 * hour), appointment(none, 9 * hour)])[1].lateness()
+    == 30
+}
+
+test "a wait shortens the next rest only if the rest lists waiting" {
+  tasks = [Task.spend(:drive, 11 * hour), appointment(18 * hour, 18 * hour), :spend(:drive, hour)]
+  lenient = Clock { ..daily, reset_by: [Rest { ..sleep, activities: [:off, :wait] }] }
+  expect outline([daily], tasks) == "drive 11:00, wait 7:00, off 10:00 daily, drive 1:00"
+  expect outline([lenient], tasks) == "drive 11:00, wait 7:00, off 3:00 daily, drive 1:00"
+}
+
+test "time off until a set time is skipped if that has passed" {
+  expect outline([stint], [:spend(:drive, hour), :off_until(100), :off_until(99)])
+    == "drive 1:00, off 0:40"
 }

@@ -2,7 +2,7 @@
 // functions here.
 import ./minutes { Instant, Length }
 import ./rules { Activity, Clock, forbids_driving, reading }
-import ./trip { Step }
+import ./trip { Appointment, Step }
 
 // One activity without a pause, which is one row of the schedule.
 pub data Span {
@@ -15,6 +15,17 @@ pub data Span {
 
 // How one step of the trip was carried out.
 pub data Stage { step: Step, start: Instant, spans: List<Span> }
+
+// How many minutes late the truck is, or none if this stage isn't a missed appointment.
+pub fn Stage.lateness(self) -> Length? {
+  claim (result is not none) == (@step.task is :appointment(slot) and @start > slot.closes)
+  claim if result is some(late) and @step.task is :appointment(slot) {
+    slot.closes + late == @start
+  }
+
+  :appointment(slot) = @step.task else return none
+  Length.of(@start - slot.closes)
+}
 
 pub spec fn extended(log: [Activity], activity: Activity, length: Int) -> [Activity] {
   claim result.size == log.size + max(length, 0)
@@ -81,6 +92,8 @@ pub spec fn does_its_step(stage: Stage) -> Bool {
     :spend(:drive, length) => driving_time(stage.spans) == length
       and every span in stage.spans { span.activity == :drive or not span.forced_by.is_empty() }
     :spend(activity, length) => is_only(stage.spans, activity, length)
+    :off_until(end) => is_only(stage.spans, :off, end - stage.start)
+    :appointment(slot) => is_only(stage.spans, :wait, (slot.opens else stage.start) - stage.start)
   }
 }
 

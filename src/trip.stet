@@ -1,8 +1,13 @@
 // What the dispatcher asks for.
-import ./minutes { Length }
+import ./minutes { Instant, Length }
 import ./rules { Activity }
+
+// The truck should arrive by `closes`. If it comes before `opens`, it waits.
+pub data Appointment { opens: Instant?, closes: Instant }
 
 pub type Task =
   | spend(Activity, Length)  // If the activity is driving, this is a leg.
+  | off_until(Instant)
+  | appointment(Appointment)
 
 pub data Step { task: Task, label: Text = "" }
