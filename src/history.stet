@@ -1,0 +1,46 @@
+// What the driver did before the trip.
+import ./logbook { Logbook }
+import ./minutes { Instant }
+import ./rules { Activity, Rules }
+
+// A change of activity. It lasts until the next one, and the last one until the trip starts.
+pub data Change { at: Instant, activity: Activity }
+
+pub spec fn is_in_order(history: [Change], trip_start: Int) -> Bool {
+  every index, change in history {
+    change.at <= end_of(history, index, trip_start) <= trip_start
+  }
+}
+
+spec fn end_of(history: [Change], index: Int, trip_start: Int) -> Int {
+  if history.get(index + 1) is some(next) { next.at } else { trip_start }
+}
+
+// Whether the logbook has the change's activity in every minute from the change to `end`.
+spec fn shows(book: Logbook, change: Change, end: Int) -> Bool {
+  every at, activity in book.log {
+    if change.at <= book.began + at < end { activity == change.activity }
+  }
+}
+
+// Returns the driver's logbook as the trip starts.
+pub fn replay(rules: Rules, history: [Change], trip_start: Instant) -> Logbook {
+  proved require is_in_order(history, trip_start)
+  claim result.rules == rules and result.now() == trip_start
+  claim result.began == (history.first()?.at else trip_start)
+  claim every index, change in history { shows(result, change, end_of(history, index, trip_start)) }
+
+  var book = Logbook(rules, history.first()?.at else trip_start)
+  for index, change in history {
+    invariant book.now() == (history.get(index)?.at else trip_start)
+    invariant every done in 0..index { end_of(history, done, trip_start) <= book.now() }
+    invariant every done in 0..index {
+      shows(book, history[done], end_of(history, done, trip_start))
+    }
+
+    end = history.get(index + 1)?.at else trip_start
+    for _ in change.at..end { book.record(change.activity) }
+  }
+
+  book
+}
