@@ -3,8 +3,8 @@ import ./logbook { Logbook }
 import ./minutes { Instant, Length, last_instant }
 import ./rules { Activity, forbids_driving }
 import ./schedule {
-  Span, Stage, after_spans, after_stages, does_its_step, driving_time, extended, is_legal_drive,
-  is_needed_rest, is_only, may_all_follow, may_follow,
+  Span, Stage, after_spans, after_stages, does_its_step, driving_time, extended, is_only,
+  is_planned, may_all_follow, may_follow,
 }
 import ./trip { Step }
 
@@ -14,19 +14,17 @@ pub type PlanError =
 
 // Returns a stage for each step, starting where the logbook ends, and adds the trip to the logbook.
 pub fn plan(edit book: Logbook, steps: [Step]) -> List<Stage> {
+  claim if succeeds { result.map(stage => stage.step) == steps }
   claim if succeeds {
-    result.size == steps.size and every at, stage in result {
-      log = after_stages(old book.log, result[..at])
-      stage.step == steps[at]
-        and stage.start == old book.began + log.size
-        and does_its_step(stage)
-        and may_all_follow(stage.spans, log, old book.began, old book.rules.clocks)
-    }
+    is_planned(result, old book.log, old book.began, old book.rules.clocks)
   }
 
   claim if succeeds {
     continues(book, old book, after_stages(old book.log, result))
   }
+
+  claim if fails :stuck(_, _) { is_stuck(book) }
+  claim terminates
 
   var stages = List<Stage>()
   for step in steps { stages.push(carry_out(edit book, step)) }
@@ -48,7 +46,14 @@ spec fn adds_spans(book: Logbook, earlier: Logbook, spans: [Span]) -> Bool {
     and may_all_follow(spans, earlier.log, earlier.began, earlier.rules.clocks)
 }
 
+spec fn is_stuck(book: Logbook) -> Bool {
+  any clock in book.rules.clocks {
+    forbids_driving(book.log, clock) and not clock.is_cleared_by_time_off()
+  }
+}
+
 fn carry_out(edit book: Logbook, step: Step) -> Stage {
+  claim if fails :stuck(_, _) { is_stuck(book) }
   claim if succeeds { result.step == step and result.start == old book.now() }
   claim if succeeds {
     does_its_step(result) and adds_spans(book, old book, result.spans)
@@ -79,6 +84,7 @@ fn stay_until(edit book: Logbook, activity: Activity, end: Int) -> List<Span> {
 }
 
 fn drive_leg(edit book: Logbook, length: Length) -> List<Span> {
+  claim if fails :stuck(_, _) { is_stuck(book) }
   claim if succeeds {
     adds_spans(book, old book, result) and driving_time(result) == length
   }
@@ -90,6 +96,7 @@ fn drive_leg(edit book: Logbook, length: Length) -> List<Span> {
   var spans = List<Span>(), left: Int = length
   while left > 0 {
     invariant left >= 0 and driving_time(spans) + left == length
+    decreases last_instant - book.now()
 
     if book.now() + left > last_instant { fail PlanError.past_calendar }
     span = if may_drive(book) { drive_piece(edit book, left) } else { take_rest(edit book) }
@@ -129,6 +136,7 @@ fn drive_piece(edit book: Logbook, most: Length) -> Span {
 // fill up meanwhile. It then forces a span of its own, so the schedule shows what each clock costs.
 fn take_rest(edit book: Logbook) -> Span {
   require not may_drive(book)
+  claim if fails :stuck(_, _) { is_stuck(book) }
   claim if succeeds {
     adds_span(book, old book, result) and not result.forced_by.is_empty()
   }
@@ -142,6 +150,8 @@ fn take_rest(edit book: Logbook) -> Span {
 
   var length = 0
   while forced_by.any(index => book.is_stopped_by(index)) {
+    decreases last_instant - book.now()
+
     if book.now() == last_instant { fail PlanError.past_calendar }
     book.record(:off)
     length += 1

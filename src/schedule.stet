@@ -86,6 +86,16 @@ pub spec fn may_all_follow(spans: [Span], log: [Activity], began: Int, clocks: [
   }
 }
 
+// Each stage starts as the one before it ends, does its step, and has only spans that may follow.
+pub spec fn is_planned(stages: [Stage], history: [Activity], began: Int, clocks: [Clock]) -> Bool {
+  every at, stage in stages {
+    log = after_stages(history, stages[..at])
+    stage.start == began + log.size
+      and does_its_step(stage)
+      and may_all_follow(stage.spans, log, began, clocks)
+  }
+}
+
 // The stage does what its step asks, and adds nothing but the forced rests in a leg.
 pub spec fn does_its_step(stage: Stage) -> Bool {
   match stage.step.task {
