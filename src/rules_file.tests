@@ -1,0 +1,68 @@
+fn mistake(text: Str) -> Text {
+  _ = parse(text) catch e { return "{e.line else 0}: {e.message}" }
+  "none"
+}
+
+test "reads every part of the language" {
+  text = """
+    # Company policy
+    rest break is 30m of off,wait , work
+    clock stint  # A comment may follow a statement.
+      counts drive
+      limit 8h
+      reset by break
+
+    rest restart is 1d10h of off
+    clock cycle
+      limit 70h
+      counts drive, work
+      window 8d
+      reset by restart, break
+    """
+
+  pause = Rest { name: "break", length: 30, activities: [:off, :wait, :work] }
+  restart = Rest { name: "restart", length: 2040, activities: [:off] }
+  stint = Clock { name: "stint", limit: 480, counts: [:drive], reset_by: [pause] }
+  cycle = Clock {
+    name: "cycle",
+    limit: 4200,
+    counts: [:drive, :work],
+    window: 11_520,
+    reset_by: [restart, pause],
+  }
+
+  expect parse(text) == Rules { rests: [pause, restart], clocks: [stint, cycle] }
+  expect parse("\u{feff}" + text.replace("\n", "\r\n")) == parse(text)
+}
+
+test mistake {
+  "# nothing"             => "0: there are no clocks"
+  "limit 8h"              => "1: expected `rest` or `clock`, but found `limit`"
+  "rest"                  => "1: expected a name"
+  "rest a 30m"            => "1: expected `is`, but found `30m`"
+  "rest a is 30"          => "1: expected a length of time such as 45m, 10h30m or 8d, but found `30`"
+  "rest a is 1h of nap"   => "1: expected `drive`, `work`, `wait` or `off`, but found `nap`"
+  "rest a is 1h of off,"  => "1: expected `drive`, `work`, `wait` or `off`"
+  "rest a is 1h of drive" => "1: driving can't be part of a rest"
+  "clock \"a\""           => "1: expected a name, but found `\"a\"`"
+  "clock a\nlimit 1h"     => "1: clock `a` has no `counts` line"
+  "clock a\ncounts off"   => "1: clock `a` has no `limit` line"
+}
+
+test "a slip in a clock is refused, and not skipped" {
+  clock = "clock a\nlimit 70h\ncounts drive"
+  expect mistake("{clock} work") == "3: expected the end of the line, but found `work`"
+  expect mistake("{clock}\nlimit 80h") == "4: clock `a` already has a `limit` line"
+  expect mistake("{clock}\nwindow 8h") == "1: clock `a` needs a window that's longer than its limit"
+  expect mistake("{clock}\nreset by b") == "4: no rest named `b` is declared above"
+  expect mistake("{clock}\nwindwo 8d").ends_with("but found `windwo`")
+  expect mistake("{clock}\nrest b is 1h of off\nwindow 8d")
+    == "5: expected `rest` or `clock`, but found `window`"
+}
+
+test "a name is declared once" {
+  expect mistake("clock a\nlimit 1h\ncounts drive\nclock a")
+    == "4: there's already a clock named `a`"
+  expect mistake("rest a is 1h of off\nrest a is 2h of off")
+    == "2: there's already a rest named `a`"
+}
