@@ -82,6 +82,14 @@ pub fn Line.names(edit self) -> List<Text> {
   names
 }
 
+// Reads a label in double quotes. It's empty if there isn't one.
+pub fn Line.label(edit self) -> Str {
+  if not @scanner.eat_token("\"") { return "" }
+  label = @scanner.eat_until('"')
+  if not @scanner.eat("\"") { fail @error("the label has no closing quote") }
+  label
+}
+
 pub fn Line.finish(edit self) {
   if @scanner.skip_to_token() is not none { fail @expected("the end of the line", "") }
 }

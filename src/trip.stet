@@ -1,4 +1,5 @@
 // What the dispatcher asks for.
+import zone { Zone }
 import ./minutes { Instant, Length }
 import ./rules { Activity }
 
@@ -11,3 +12,6 @@ pub type Task =
   | appointment(Appointment)
 
 pub data Step { task: Task, label: Text = "" }
+
+// The schedule's times are shown in `zone`.
+pub data Trip { start: Instant, zone: Zone, steps: List<Step> }

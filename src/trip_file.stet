@@ -1,0 +1,65 @@
+// Reads the dispatcher's trip script.
+import zone { Zone }
+import ./local_time { read_instant, read_zone }
+import ./source { Line, SourceError }
+import ./trip { Appointment, Step, Task, Trip }
+
+pub fn parse(text: Str) -> Trip {
+  var started: Trip? = none, current: Zone? = none
+  var lines = source.statements(text)
+  for edit line in lines {
+    if line.accept("zone") {
+      current = read_zone(edit line)
+    } else if edit started is some(trip) {
+      task = read_task(edit line, current)
+      trip.steps.push(Step { task, label: line.label() })
+    } else {
+      started = read_start(edit line, current)
+    }
+
+    line.finish()
+  }
+
+  started else fail SourceError { line: none, message: "there's no `start` line" }
+}
+
+fn read_start(edit line: Line, current: Zone?) -> Trip {
+  home = current else fail line.expected("`zone`", "")
+  line.keyword("start")
+  Trip { start: read_instant(edit line, current), zone: home, steps: [] }
+}
+
+fn read_task(edit line: Line, current: Zone?) -> Task {
+  keyword = line.word()
+  match keyword {
+    "drive" => :spend(:drive, line.length())
+    "work" => :spend(:work, line.length())
+    "wait" => :spend(:wait, line.length())
+    "off" => if line.accept("until") {
+      :off_until(read_instant(edit line, current))
+    } else {
+      :spend(:off, line.length())
+    }
+    "appointment" => :appointment(read_appointment(edit line, current))
+    else => fail line.expected("`drive`, `work`, `wait`, `off`, `appointment` or `zone`", keyword)
+  }
+}
+
+fn read_appointment(edit line: Line, current: Zone?) -> Appointment {
+  keyword = line.word()
+  match keyword {
+    "by" => Appointment { opens: none, closes: read_instant(edit line, current) }
+    "at" => {
+      instant = read_instant(edit line, current)
+      Appointment { opens: instant, closes: instant }
+    }
+    "from" => {
+      opens = read_instant(edit line, current)
+      line.keyword("to")
+      closes = read_instant(edit line, current)
+      if closes < opens { fail line.error("the appointment closes before it opens") }
+      Appointment { opens, closes }
+    }
+    else => fail line.expected("`at`, `by` or `from`", keyword)
+  }
+}

@@ -1,0 +1,51 @@
+const heading = "zone UTC\nstart 1970-01-01 00:00"
+
+fn mistake(text: Str) -> Text {
+  _ = parse(text) catch e { return "{e.line else 0}: {e.message}" }
+  "none"
+}
+
+test "reads every kind of step" {
+  trip = parse("""
+    zone UTC
+    start 1970-01-01 01:00
+    work 15m "Dock #4, Québec"  # A comment.
+    drive 10h30m
+    wait 1h
+    off 2h
+    off until 1970-01-02 00:00 "Motel"
+    appointment at 1970-01-01 02:00
+    appointment by 1970-01-01 03:00
+    zone America/Chicago
+    appointment from 1970-01-01 04:00 to 1970-01-01 05:00
+    """)
+
+  expect trip.start == 60 and trip.zone.name() == "UTC"
+  expect trip.steps == [
+    Step { task: :spend(:work, 15), label: "Dock #4, Québec" },
+    Step { task: :spend(:drive, 630) },
+    Step { task: :spend(:wait, 60) },
+    Step { task: :spend(:off, 120) },
+    Step { task: :off_until(1440), label: "Motel" },
+    Step { task: :appointment(Appointment { opens: 120, closes: 120 }) },
+    Step { task: :appointment(Appointment { opens: none, closes: 180 }) },
+    Step { task: :appointment(Appointment { opens: 600, closes: 660 }) },
+  ]
+}
+
+test "a trip begins with its zone and its start" {
+  expect mistake("") == "0: there's no `start` line"
+  expect mistake("start 2027-03-01 06:00")
+    == "1: expected `zone`, but found `start 2027-03-01 06:00`"
+  expect mistake("zone Mars").ends_with("but found `Mars`")
+  expect mistake("zone UTC\ndrive 1h") == "2: expected `start`, but found `drive`"
+  expect mistake("{heading}\nstart 2027-03-01 06:00").ends_with("but found `start`")
+}
+
+test "a slip in a step is refused" {
+  expect mistake("{heading}\ndrive 1h 30m") == "3: expected the end of the line, but found `30m`"
+  expect mistake("{heading}\ndrive 1h \"Omaha") == "3: the label has no closing quote"
+  expect mistake("{heading}\nappointment") == "3: expected `at`, `by` or `from`"
+  expect mistake("{heading}\nappointment from 2027-03-01 08:00 to 2027-03-01 07:59")
+    == "3: the appointment closes before it opens"
+}
