@@ -1,46 +1,74 @@
-// program [FILE]
+// driveclock RULES HISTORY TRIP
 //
-// Reads the named file, or standard input if there's none, and copies it to standard output.
+// Reads the three files, plans the trip and prints its schedule.
 import cli
 import io
 import system
+import ./history
+import ./history_file
+import ./local_time { format_instant }
+import ./planner
+import ./report
+import ./rules_file
+import ./source { SourceError }
+import ./trip_file
 
-// Reads a file, and writes the result.
-data Options { file: cli.File? }
-
-Options is cli.Cli { file as "FILE" }
-
-// The ways that a run can fail. Each one holds the message for the user.
-type Failure = read_failed(Text) | write_failed(Text)
-
-// This keeps the whole input in memory. If it may be large, use the reader's `each_line` instead.
-fn read_input(file: cli.File?) -> List<u8> {
-  reader = if file is some(named) { io.reader(named.path()) } else { io.stdin() }
-  reader.read_all()
+// Plans a truck trip, and inserts the rests that the company's limits require.
+data Options {
+  rules: cli.File,    // the safety office's clocks and rests
+  history: cli.File,  // what the driver did before the trip
+  trip: cli.File,     // the legs, work and appointments to plan
 }
 
-// If you add commands that change saved data, have them all save through one function, and check
-// your rules about that data there (`stet doc PROVE-MORE.change`).
-fn run(options: Options) {
-  input = read_input(options.file) catch e { fail Failure.read_failed("{e}") }
-  io.with_stdout(printer => printer(input)) catch e {
-    fail Failure.write_failed("the output is incomplete: {e.text()}")
+Options is cli.Cli { rules as "RULES", history as "HISTORY", trip as "TRIP" }
+
+// The ways that a run can fail. Each one holds the message for the user.
+type Failure = bad_input(Text) | impossible_trip(Text) | lost_output(Text)
+
+fn load<T: Owned>(file: cli.File, parse: fn(Str) -> T fails SourceError) -> T {
+  text = io.read_text(file.path()) catch e { fail Failure.bad_input("{e.unquoted()}") }
+  parse(text) catch e {
+    line = if e.line is some(number) { ":{number}" } else { "" }
+    fail Failure.bad_input("{file.text()}{line}: {e.message}")
   }
+}
+
+// Prints the schedule, and returns whether it keeps every appointment.
+fn run(options: Options) -> Bool {
+  rules = load(options.rules, text => rules_file.parse(text))
+  trip = load(options.trip, text => trip_file.parse(text))
+  changes = load(options.history, text => history_file.parse(text, trip.start))
+
+  before = history.replay(rules, changes, trip.start)
+  var book = copy before
+  stages = planner.plan(edit book, trip.steps) catch e {
+    fail Failure.impossible_trip(match e {
+      :stuck(clock, at) => "clock `{clock}` stops the driver at {format_instant(at, trip.zone)}, and no time off clears it"
+      :past_calendar => "the trip runs past the end of the calendar"
+    })
+  }
+
+  io.with_stdout(print => print(report.format(before, stages, trip.zone))) catch e {
+    fail Failure.lost_output("the output is incomplete: {e.text()}")
+  }
+
+  stages.all(stage => stage.lateness() is none)
 }
 
 // Prints the message on standard error, with any control characters escaped, and returns the code.
 fn report_error(exit_code: u8, message: Str) -> u8 {
-  io.report(exit_code, "program: {system.unquoted_line(message)}")
+  io.report(exit_code, "driveclock: {system.unquoted_line(message)}")
 }
 
 fn main() -> u8 {
-  options = cli.read<Options>("program") catch e { return cli.report(e) }
-  run(options) catch failure {
+  options = cli.read<Options>("driveclock") catch e { return cli.report(e) }
+  is_on_time = run(options) catch failure {
     return match failure {
-      :read_failed(message) => report_error(2, message)
-      :write_failed(message) => report_error(3, message)
+      :bad_input(message) => report_error(2, message)
+      :impossible_trip(message) => report_error(3, message)
+      :lost_output(message) => report_error(4, message)
     }
   }
 
-  0
+  if is_on_time { 0 } else { 1 }
 }

@@ -1,67 +1,91 @@
-// These tests run the real main on a simulated machine. Add your spec's examples here.
-import server/scenarios { CommandResult, check_concurrent, run_command, start_command }
+// These tests run the real main on a simulated machine.
+import server/scenarios { CommandResult, run_command, start_command, write_file }
 
-// Runs a test's commands on a machine that starts with these files.
+const example_rules: Str = embed "../examples/company.rules"
+const example_history: Str = embed "../examples/dana.history"
+const example_trip: Str = embed "../examples/salt-lake.trip"
+const example_schedule: Str = embed "../examples/salt-lake.schedule"
+
+const arguments = "rules history trip"
+
+// Runs a test's commands on a machine that starts with the example's files.
 fn with_tool(scene: fn()) {
-  scenarios.run(main, autostart: false, files: [("in", "a\nb\n")], scene)
+  scenarios.run(
+    main,
+    autostart: false,
+    files: [("rules", example_rules), ("history", example_history), ("trip", example_trip)],
+    scene,
+  )
 }
 
-// Commands that may run at the same time on the same files. List every command that writes, and one
-// that reads. The test pauses one command at each of its file operations in turn, and runs the
-// other meanwhile. If two runs never share a file, delete this table and its test.
-table Concurrent | arguments: Str {
-  read           | "in"
+fn refusal(exit_code: u8, message: Str) -> CommandResult {
+  CommandResult { exit_code, stderr: "driveclock: {message}\n" }
 }
 
-test "two commands at once act as if one ran after the other" (
-  first: Concurrent,
-  second: Concurrent,
-) with scenarios {
-  // `busy` lists the messages with which a command refuses to run beside another on purpose.
-  with_tool(() => check_concurrent(first.arguments, second.arguments, busy: ["it's busy"]))
-}
-
-// A test like this one suits a command that writes files. It tries a kill, a power loss and a
-// failing disk at each of the command's file operations, and then runs the command again. `reads`
-// are commands that print the state. Without them, it compares the files.
-//
-//   test "whatever fails, the state is the old one or the new one" with scenarios {
-//     with_tool(() => check_all_or_nothing("append in c", reads: ["show c"]))
-//   }
-
-// The generated input uses only a few words, so that the same word often appears more than once.
-table Word | text: Str {
-  a        | "a"
-  b        | "b"
-  blank    | ""
-}
-
-// Replace this with a model of your spec: work out the answer in a slow and obvious way, and
-// compare the whole output.
-test "matches a simple model" (words: List<Word>, ends_with_newline: Bool) with scenarios {
-  var input = words.map(word => word.text).join("\n")
-  if ends_with_newline { input += "\n" }
-  expected = input  // Compute this from `words`, as the spec describes.
+test "the example misses an appointment" with scenarios {
   with_tool(() => {
-    expect run_command("", input: input) == CommandResult { stdout: expected }
+    expect run_command(arguments) == CommandResult { exit_code: 1, stdout: example_schedule }
   })
 }
 
-// Write one line for each case. Keep long output in a file:
-// `const expected: [u8] = embed "../test/a.out"`.
-test "the spec's examples, and each exit code" with scenarios {
+test "a rest keeps its full length when daylight saving time begins" with scenarios {
   with_tool(() => {
-    expect run_command("in") == CommandResult { stdout: "a\nb\n" }
-    expect run_command("x")
-      == CommandResult { exit_code: 2, stderr: "program: \"x\": no such file or folder\n" }
-    expect run_command("--help").stdout.contains("usage")
+    write_file("history", "zone America/Chicago\n2027-03-11 00:00 off\n2027-03-13 09:00 drive")
+    write_file(
+      "trip",
+      """
+        zone America/Chicago
+        start 2027-03-13 20:00
+        drive 1h
+        appointment by 2027-03-14 08:00
+        """,
+    )
+
+    stdout = """
+      Time                      Activity  Length  stint  driving  shift  cycle  Note
+      Limits                                       8:00    11:00  14:00  70:00
+      Before the trip                             11:00    11:00  11:00  11:00
+      Sat 2027-03-13 20:00 CST  off        10:00   0:00     0:00   0:00  11:00  rest forced by stint, driving
+      Sun 2027-03-14 07:00 CDT  drive       1:00   1:00     1:00   1:00  12:00
+      Sun 2027-03-14 08:00 CDT  end
+
+      Appointment  Due by                    Arrival                   Result
+      No. 1        Sun 2027-03-14 08:00 CDT  Sun 2027-03-14 08:00 CDT  kept
+
+      """
+
+    expect run_command(arguments) == CommandResult { stdout }
   })
 }
 
-// To choose another code, print with `io.write_stdout`.
+test "a mistake in the input names its file and line" with scenarios {
+  with_tool(() => {
+    expect run_command("trip history rules")
+      == refusal(2, "trip:1: expected `rest` or `clock`, but found `zone`")
+    expect run_command("rules lost trip") == refusal(2, "lost: no such file or folder")
+    expect run_command("rules trip").exit_code == 2
+
+    write_file("rules", "")
+    expect run_command(arguments) == refusal(2, "rules: there are no clocks")
+  })
+}
+
+test "a trip that can't be finished gets no schedule" with scenarios {
+  with_tool(() => {
+    write_file("rules", "clock total\nlimit 33h\ncounts drive")
+    expect run_command(arguments) == refusal(
+      3,
+      "clock `total` stops the driver at Mon 2027-03-01 08:15 CST, and no time off clears it",
+    )
+
+    write_file("trip", "zone UTC\nstart 2027-03-02 00:00\ndrive 3000000d")
+    expect run_command(arguments) == refusal(3, "the trip runs past the end of the calendar")
+  })
+}
+
 test "a reader that goes away ends the tool with 141" with scenarios {
   with_tool(() => {
-    process = start_command("in")
+    process = start_command(arguments)
     process.close_output()
     expect process.wait_for_exit(1m) == 141
   })
