@@ -69,6 +69,14 @@ pub fn Logbook.is_stopped_by(self, index: Int) -> Bool {
   @gauge_after(index, :drive).used > @rules.clocks[index].limit
 }
 
+// Whether time from before the log began could still be on the clock at this index.
+pub fn Logbook.is_too_short_for(self, index: Int) -> Bool {
+  require 0 <= index < @rules.clocks.size
+
+  is_window_covered = @rules.clocks[index].window is some(window) and window <= @log.size
+  @gauges[index].from == 0 and not is_window_covered
+}
+
 // What a clock's gauge would be after one more minute.
 fn Logbook.gauge_after(self, index: Int, activity: Activity) -> Gauge {
   require 0 <= index < @rules.clocks.size

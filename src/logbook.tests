@@ -56,3 +56,10 @@ test "a full window allows driving once old driving leaves it as fast" {
   expect logbook_after([rolling], [(:drive, 60), (:off, 39)]).is_stopped_by(0)
   expect not logbook_after([rolling], [(:drive, 60), (:off, 40)]).is_stopped_by(0)
 }
+
+test "a log is too short for a clock until it has a reset or fills the window" {
+  expect logbook_after([stint], [(:off, 29)]).is_too_short_for(0)
+  expect not logbook_after([stint], [(:off, 30), (:drive, 5)]).is_too_short_for(0)
+  expect logbook_after([rolling], [(:work, 99)]).is_too_short_for(0)
+  expect not logbook_after([rolling], [(:work, 100)]).is_too_short_for(0)
+}

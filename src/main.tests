@@ -58,6 +58,17 @@ test "a rest keeps its full length when daylight saving time begins" with scenar
   })
 }
 
+test "a history that doesn't settle a clock gets a warning" with scenarios {
+  with_tool(() => {
+    write_file("history", "zone America/Chicago\n2027-02-28 20:00 off")
+    warnings =
+      run_command(arguments).stdout.lines().filter(line => line.starts_with("Warning")).join("\n")
+    expect warnings
+      == "Warning: the history is too short for clock cycle, "
+        + "which is taken to be empty at Sun 2027-02-28 20:00 CST."
+  })
+}
+
 test "a mistake in the input names its file and line" with scenarios {
   with_tool(() => {
     expect run_command("trip history rules")

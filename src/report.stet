@@ -1,4 +1,5 @@
 // Lays out a planned trip for the dispatcher.
+import printf
 import unicode { Align }
 import zone { Zone }
 import ./local_time { format_instant }
@@ -9,7 +10,11 @@ import ./schedule { Span, Stage }
 
 // `before` is the driver's logbook as the trip starts.
 pub fn format(before: Logbook, stages: [Stage], home: Zone) -> Text {
-  sections = [schedule_table(before, stages, home), appointment_table(stages, home)]
+  sections = [
+    schedule_table(before, stages, home),
+    appointment_table(stages, home),
+    warnings(before, home),
+  ]
   sections.filter(section => not section.is_empty()).join("\n")
 }
 
@@ -70,4 +75,17 @@ fn appointment_table(stages: [Stage], home: Zone) -> Text {
   if rows.is_empty() { return "" }
   rows.insert(0, ["Appointment", "Due by", "Arrival", "Result"])
   unicode.format_table(rows, [])
+}
+
+// A clock that the history doesn't settle may read too low, which the dispatcher has to know.
+fn warnings(before: Logbook, home: Zone) -> Text {
+  began = format_instant(before.began, home)
+  var text = ""
+  for index, clock in before.rules.clocks {
+    if not before.is_too_short_for(index) { continue }
+    name = printf.replace_control_chars(clock.name)
+    text += "Warning: the history is too short for clock {name}, which is taken to be empty at {began}.\n"
+  }
+
+  text
 }
