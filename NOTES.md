@@ -6,7 +6,8 @@
   and may take one past its limit, but only driving is ever interrupted.
 - **Should a rest be longer or earlier than it has to be, if the truck then arrives sooner?** We
   read "wherever the limits require them" as no. The dispatcher can write such a rest into the trip.
-- **What did the driver do before the history begins?** Every clock is taken to be empty there.
+- **What did the driver do before the history begins?** Every clock is taken to be empty there,
+  with no rest under way. The schedule warns of each clock for which that could matter.
 
 ## Rules that must always hold
 1. No minute of driving that I'm given takes any clock past its limit, counting my history.
@@ -15,3 +16,19 @@
 4. The pieces of an interrupted leg add up to its driving time, and no time is lost between rows.
 5. I'm only made to rest while a clock forbids driving, and the schedule names that clock.
 6. Nothing after an appointment starts before it opens, and every late arrival is reported.
+
+## Other rules
+- After a missed appointment, the trip goes on as if the truck were served on arrival.
+- A long wait is never turned into time off, since the driver may have to stay with the truck.
+- An inserted rest is always `off`. It continues any qualifying time just before it, so it may be
+  shorter than the declared rest. If another clock fills meanwhile, that clock gets a second row.
+- A rest is recognized by what the driver did, so 34 hours off also completes any shorter rest of `off`.
+- If a clock forbids driving and time off can't clear it, no schedule is printed.
+- A window rolls by the minute, not at midnight, and `1d` is always 24 hours.
+- Rules are refused if they have no clock, repeat a name or a clock's line, put `drive` in a rest,
+  or give a clock a window that's no longer than its limit, which could never stop anyone.
+- A history is refused if its times don't increase, or go past the trip's start. One that already
+  breaks a limit is accepted, and so is an empty one.
+- A local time that daylight saving skips or repeats is refused.
+- Times run from 0000-01-02 to the start of 9999-12-31, in UTC. There's no other limit on a trip's
+  length, and planning takes a few seconds and about 50 MB for each century that it covers.
