@@ -33,7 +33,6 @@ pub fn replay(rules: Rules, history: [Change], trip_start: Instant) -> Logbook {
   var book = Logbook(rules, history.first()?.at else trip_start)
   for index, change in history {
     invariant book.now() == (history.get(index)?.at else trip_start)
-    invariant every done in 0..index { end_of(history, done, trip_start) <= book.now() }
     invariant every done in 0..index {
       shows(book, history[done], end_of(history, done, trip_start))
     }

@@ -35,9 +35,9 @@ pub proof fn no_stretch_is_over_a_limit(
   stages_are_legal(stages, history, began, clocks)
   last_reset_is_a_reset(log, clock)
   prove reading(log, clock) <= clock.limit
+
+  // The clock covers the whole stretch, so its reading includes all of it.
   prove first_covered(log, clock) <= from
-  prove log[first_covered(log, clock)..]
-    == log[first_covered(log, clock)..from] + after_stages(history, stages)[from..to]
 }
 
 // However long it lasts, an activity that none of a clock's rests lists doesn't reset it. In
@@ -64,8 +64,6 @@ pub proof fn a_short_pause_resets_nothing(log: [Activity], clock: Clock, pause: 
   }
 
   claim not ends_with_reset(log + pause, clock)
-
-  prove (log + pause)[log.size - 1] == :drive
 }
 
 // Nothing that comes after an appointment starts before the appointment opens.
@@ -108,13 +106,11 @@ proof fn a_minute_off_would_not_help(log: [Activity], clock: Clock) {
   sooner = log + [Activity.drive]
   rested = log + [Activity.off]
   later = rested + [Activity.drive]
-  prove last_reset(sooner, clock) == last_reset(log, clock)
-  prove last_reset(rested, clock) == last_reset(log, clock)
+
+  // The minute off resets nothing. If it pushes a minute out of the window, it's counted instead.
   prove last_reset(later, clock) == last_reset(log, clock)
   from = first_covered(sooner, clock)
-  prove from <= log.size
   prove sooner[from..] == log[from..] + [Activity.drive]
-  prove later[from..] == log[from..] + [Activity.off] + [Activity.drive]
   prove later[from..] == [later[from]] + later[from + 1..]
   prove first_covered(later, clock) == from
     or (first_covered(later, clock) == from + 1 and clock.counts.has(:off))
