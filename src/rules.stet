@@ -8,6 +8,7 @@ pub type Activity = drive | work | wait | off
 
 // An unbroken stretch of at least `length` minutes, spent in any mix of `activities`.
 pub data Rest { name: Text, length: Length, activities: List<Activity> }
+  where not activities.has(:drive)
 
 pub data Clock {
   name: Text,

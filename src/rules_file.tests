@@ -60,6 +60,11 @@ test "a slip in a clock is refused, and not skipped" {
     == "5: expected `rest` or `clock`, but found `window`"
 }
 
+test "driving is refused wherever it comes in a rest" {
+  activities = each("drive, off", "off, drive", "off, drive, wait")
+  expect mistake("rest a is 1h of {activities}") == "1: driving can't be part of a rest"
+}
+
 test "a name is declared once" {
   expect mistake("clock a\nlimit 1h\ncounts drive\nclock a")
     == "4: there's already a clock named `a`"

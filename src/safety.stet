@@ -59,9 +59,7 @@ pub proof fn only_listed_activities_reset(
 // After driving, a pause that's shorter than all of a clock's rests doesn't reset it.
 pub proof fn a_short_pause_resets_nothing(log: [Activity], clock: Clock, pause: [Activity]) {
   require log.last() == :drive
-  require every rest in clock.reset_by {
-    pause.size < rest.length and not rest.activities.has(:drive)
-  }
+  require every rest in clock.reset_by { pause.size < rest.length }
 
   claim not ends_with_reset(log + pause, clock)
 }
@@ -88,7 +86,6 @@ pub proof fn nothing_starts_early(
 // When the planner gives up on a clock, no amount of time off would have let the driver go on.
 pub proof fn time_off_would_not_help(log: [Activity], clock: Clock, length: Int) {
   require forbids_driving(log, clock), not clock.is_cleared_by_time_off()
-  require every rest in clock.reset_by { not rest.activities.has(:drive) }
   claim forbids_driving(extended(log, :off, length), clock)
 
   if length > 0 {
@@ -99,7 +96,6 @@ pub proof fn time_off_would_not_help(log: [Activity], clock: Clock, length: Int)
 
 proof fn a_minute_off_would_not_help(log: [Activity], clock: Clock) {
   require not clock.is_cleared_by_time_off()
-  require every rest in clock.reset_by { not rest.activities.has(:drive) }
   claim reading(log + [Activity.off] + [Activity.drive], clock)
     >= reading(log + [Activity.drive], clock)
 
