@@ -3,7 +3,7 @@
 import ./minutes { Instant, last_instant }
 import ./rules {
   Activity, Clock, Rest, Rules, ends_with_reset, ends_with_rest, first_covered, forbids_driving,
-  reading,
+  reading, settles,
 }
 
 // One clock's state: it covers the log from index `from`, where it has counted `used` minutes.
@@ -72,6 +72,7 @@ pub fn Logbook.is_stopped_by(self, index: Int) -> Bool {
 // Whether time from before the log began could still be on the clock at this index.
 pub fn Logbook.is_too_short_for(self, index: Int) -> Bool {
   require 0 <= index < @rules.clocks.size
+  claim result == not settles(@log, @rules.clocks[index])
 
   is_window_covered = @rules.clocks[index].window is some(window) and window <= @log.size
   @gauges[index].from == 0 and not is_window_covered

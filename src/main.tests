@@ -69,6 +69,18 @@ test "a history that doesn't settle a clock gets a warning" with scenarios {
   })
 }
 
+test "an empty history gets a warning for every clock" with scenarios {
+  with_tool(() => {
+    write_file("history", "")
+    warnings = ["stint", "driving", "shift", "cycle"].map(name => {
+      "Warning: the history is too short for clock {name}, "
+        + "which is taken to be empty at Mon 2027-03-01 06:00 CST.\n"
+    })
+
+    expect run_command(arguments).stdout.ends_with("\n\n{warnings.join("")}")
+  })
+}
+
 test "a mistake in the input names its file and line" with scenarios {
   with_tool(() => {
     expect run_command("trip history rules")

@@ -4,12 +4,16 @@ import unicode { Align }
 import zone { Zone }
 import ./local_time { format_instant }
 import ./logbook { Logbook }
-import ./minutes { format_length }
-import ./rules { Clock }
+import ./minutes { Instant, format_length }
+import ./rules { Clock, settles }
 import ./schedule { Span, Stage }
 
 // `before` is the driver's logbook as the trip starts.
 pub fn format(before: Logbook, stages: [Stage], home: Zone) -> Text {
+  claim every clock in before.rules.clocks {
+    settles(before.log, clock) or result.contains(warning(clock, before.began, home))
+  }
+
   sections = [
     schedule_table(before, stages, home),
     appointment_table(stages, home),
@@ -79,13 +83,20 @@ fn appointment_table(stages: [Stage], home: Zone) -> Text {
 
 // A clock that the history doesn't settle may read too low, which the dispatcher has to know.
 fn warnings(before: Logbook, home: Zone) -> Text {
-  began = format_instant(before.began, home)
+  claim every clock in before.rules.clocks {
+    settles(before.log, clock) or result.contains(warning(clock, before.began, home))
+  }
+
   var text = ""
   for index, clock in before.rules.clocks {
-    if not before.is_too_short_for(index) { continue }
-    name = printf.replace_control_chars(clock.name)
-    text += "Warning: the history is too short for clock {name}, which is taken to be empty at {began}.\n"
+    if before.is_too_short_for(index) { text += warning(clock, before.began, home) }
   }
 
   text
+}
+
+fn warning(clock: Clock, began: Instant, home: Zone) -> Text {
+  name = printf.replace_control_chars(clock.name)
+  time = format_instant(began, home)
+  "Warning: the history is too short for clock {name}, which is taken to be empty at {time}.\n"
 }

@@ -61,3 +61,8 @@ pub spec fn reading(log: [Activity], clock: Clock) -> Int {
 pub spec fn forbids_driving(log: [Activity], clock: Clock) -> Bool {
   reading(log + [Activity.drive], clock) > clock.limit
 }
+
+// Whether the log goes back through one of the clock's rests, or through its whole window.
+pub spec fn settles(log: [Activity], clock: Clock) -> Bool {
+  last_reset(log, clock) > 0 or (clock.window is some(window) and window <= log.size)
+}

@@ -1,7 +1,7 @@
 // The harms that must never happen, worded as an auditor of the finished log would word them. They
 // don't mention readings, gauges or spans, so they would catch a mistake in how those are defined.
 import ./rules {
-  Activity, Clock, ends_with_reset, first_covered, forbids_driving, last_reset, reading,
+  Activity, Clock, ends_with_reset, first_covered, forbids_driving, last_reset, reading, settles,
 }
 import ./schedule {
   Span, Stage, after_spans, after_stages, extended, is_legal_drive, is_planned, may_all_follow,
@@ -92,6 +92,53 @@ pub proof fn time_off_would_not_help(log: [Activity], clock: Clock, length: Int)
     time_off_would_not_help(log, clock, length - 1)
     a_minute_off_would_not_help(extended(log, :off, length - 1), clock)
   }
+}
+
+// A clock that gets no warning never reads too low, at the start of the trip or later on, whatever
+// the driver did before the history begins.
+pub proof fn a_settled_clock_hides_nothing(
+  unknown: [Activity],
+  history: [Activity],
+  trip: [Activity],
+  clock: Clock,
+) {
+  require settles(history, clock)
+  claim reading(unknown + history + trip, clock) <= reading(history + trip, clock)
+
+  log = history + trip
+  resets_are_kept([], history, trip, clock)
+  resets_are_kept(unknown, log, [], clock)
+  prove unknown + history + trip == unknown + log
+  from = first_covered(unknown + log, clock) - unknown.size
+  prove from >= first_covered(log, clock)
+  prove (unknown + log)[unknown.size + from..] == log[from..]
+}
+
+// A warning is no false alarm: one more minute of driving, just before the history, would show.
+pub proof fn an_unsettled_clock_may_hide_driving(history: [Activity], clock: Clock) {
+  require not settles(history, clock), clock.counts.has(:drive)
+  claim reading([Activity.drive] + history, clock) == reading(history, clock) + 1
+
+  driving_first_adds_no_reset(history, clock)
+}
+
+proof fn resets_are_kept(earlier: [Activity], log: [Activity], later: [Activity], clock: Clock) {
+  claim if last_reset(log, clock) > 0 {
+    last_reset(earlier + log + later, clock) >= earlier.size + last_reset(log, clock)
+  }
+
+  if later.size > 0 {
+    resets_are_kept(earlier, log, later[..later.size - 1], clock)
+  } else if log.size > 0 {
+    resets_are_kept(earlier, log[..log.size - 1], later, clock)
+  }
+}
+
+proof fn driving_first_adds_no_reset(log: [Activity], clock: Clock) {
+  require last_reset(log, clock) == 0
+  claim last_reset([Activity.drive] + log, clock) == 0
+
+  if log.size > 0 { driving_first_adds_no_reset(log[..log.size - 1], clock) }
 }
 
 proof fn a_minute_off_would_not_help(log: [Activity], clock: Clock) {
