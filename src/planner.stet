@@ -1,4 +1,5 @@
 // Carries out a trip a minute at a time, driving whenever every clock allows it.
+import ./journey { after_leg, after_steps, after_task, allows_driving }
 import ./logbook { Logbook }
 import ./minutes { Instant, Length, last_instant }
 import ./rules { Activity, forbids_driving }
@@ -21,6 +22,10 @@ pub fn plan(edit book: Logbook, steps: [Step]) -> List<Stage> {
 
   claim if succeeds {
     continues(book, old book, after_stages(old book.log, result))
+  }
+
+  claim if succeeds {
+    book.log == after_steps(old book.log, steps, book.began, book.rules.clocks)
   }
 
   claim if fails :stuck(_, _) { is_stuck(book) }
@@ -46,6 +51,11 @@ spec fn adds_spans(book: Logbook, earlier: Logbook, spans: [Span]) -> Bool {
     and may_all_follow(spans, earlier.log, earlier.began, earlier.rules.clocks)
 }
 
+// What the log will be once the driver has done this much more driving.
+spec fn after_driving(book: Logbook, length: Int) -> [Activity] {
+  after_leg(book.log, length, book.began, book.rules.clocks)
+}
+
 spec fn is_stuck(book: Logbook) -> Bool {
   any clock in book.rules.clocks {
     forbids_driving(book.log, clock) and not clock.is_cleared_by_time_off()
@@ -57,6 +67,10 @@ fn carry_out(edit book: Logbook, step: Step) -> Stage {
   claim if succeeds { result.step == step and result.start == old book.now() }
   claim if succeeds {
     does_its_step(result) and adds_spans(book, old book, result.spans)
+  }
+
+  claim if succeeds {
+    book.log == after_task(old book.log, step.task, book.began, book.rules.clocks)
   }
 
   start = book.now()
@@ -93,9 +107,12 @@ fn drive_leg(edit book: Logbook, length: Length) -> List<Span> {
     every span in result { span.activity == :drive or not span.forced_by.is_empty() }
   }
 
+  claim if succeeds { book.log == after_driving(old book, length) }
+
   var spans = List<Span>(), left: Int = length
   while left > 0 {
     invariant left >= 0 and driving_time(spans) + left == length
+    invariant after_driving(book, left) == after_driving(old book, length)
     decreases last_instant - book.now()
 
     if book.now() + left > last_instant { fail PlanError.past_calendar }
@@ -108,7 +125,7 @@ fn drive_leg(edit book: Logbook, length: Length) -> List<Span> {
 }
 
 fn may_drive(book: Logbook) -> Bool {
-  claim result == every clock in book.rules.clocks { not forbids_driving(book.log, clock) }
+  claim result == allows_driving(book.log, book.rules.clocks)
 
   for index in 0..book.rules.clocks.size {
     if book.is_stopped_by(index) { return false }
@@ -121,10 +138,13 @@ fn may_drive(book: Logbook) -> Bool {
 fn drive_piece(edit book: Logbook, most: Length) -> Span {
   require may_drive(book), book.now() + most <= last_instant
   claim adds_span(book, old book, result) and result.activity == :drive and result.length <= most
+  claim after_driving(book, most - result.length) == after_driving(old book, most)
 
   start = book.now()
   var length = 0
   while length < most and may_drive(book) {
+    invariant after_driving(book, most - length) == after_driving(old book, most)
+
     book.record(:drive)
     length += 1
   }
@@ -141,6 +161,8 @@ fn take_rest(edit book: Logbook) -> Span {
     adds_span(book, old book, result) and not result.forced_by.is_empty()
   }
 
+  claim every left: Length { after_driving(book, left) == after_driving(old book, left) }
+
   start = book.now()
   forced_by = stopping_clocks(book)
   for index in forced_by {
@@ -150,6 +172,7 @@ fn take_rest(edit book: Logbook) -> Span {
 
   var length = 0
   while forced_by.any(index => book.is_stopped_by(index)) {
+    invariant every left: Length { after_driving(book, left) == after_driving(old book, left) }
     decreases last_instant - book.now()
 
     if book.now() == last_instant { fail PlanError.past_calendar }
