@@ -39,3 +39,43 @@ pub spec fn after_steps(log: [Activity], steps: [Step], began: Int, clocks: [Clo
   last = steps.last() else return log
   after_task(after_steps(log, steps[..steps.size - 1], began, clocks), last.task, began, clocks)
 }
+
+// Whether `log` goes on from `start` as a leg should. Each new minute is driving that every clock
+// allows, or else time off for a clock that forbids driving and that time off will clear.
+pub spec fn is_under_way(log: [Activity], start: [Activity], clocks: [Clock]) -> Bool {
+  claim if result { log.size >= start.size }
+
+  if log.size <= start.size { return log == start }
+  earlier = log[..log.size - 1]
+  is_under_way(earlier, start, clocks) and match log[log.size - 1] {
+    :drive => allows_driving(earlier, clocks)
+    :off => any clock in clocks {
+      forbids_driving(earlier, clock) and clock.is_cleared_by_time_off()
+    }
+    :work | :wait => false
+  }
+}
+
+pub spec fn driven_since(log: [Activity], start: [Activity]) -> Int {
+  log.count_of(Activity.drive) - start.count_of(Activity.drive)
+}
+
+// Whether `log` ends before the task does, and that's a leg which began at the end of `start`.
+pub spec fn is_mid_leg(log: [Activity], start: [Activity], task: Task, clocks: [Clock]) -> Bool {
+  task is :spend(:drive, length)
+    and is_under_way(log, start, clocks)
+    and driven_since(log, start) < length
+}
+
+pub proof fn stays_under_way(
+  log: [Activity],
+  middle: [Activity],
+  start: [Activity],
+  clocks: [Clock],
+) {
+  claim if is_under_way(middle, start, clocks) and is_under_way(log, middle, clocks) {
+    is_under_way(log, start, clocks)
+  }
+
+  if log.size > middle.size { stays_under_way(log[..log.size - 1], middle, start, clocks) }
+}

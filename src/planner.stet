@@ -1,5 +1,8 @@
 // Carries out a trip a minute at a time, driving whenever every clock allows it.
-import ./journey { after_leg, after_steps, after_task, allows_driving }
+import ./journey {
+  after_leg, after_steps, after_task, allows_driving, driven_since, is_mid_leg, is_under_way,
+  stays_under_way,
+}
 import ./logbook { Logbook }
 import ./minutes { Instant, Length, last_instant }
 import ./rules { Activity, forbids_driving }
@@ -28,7 +31,15 @@ pub fn plan(edit book: Logbook, steps: [Step]) -> List<Stage> {
     book.log == after_steps(old book.log, steps, book.began, book.rules.clocks)
   }
 
-  claim if fails :stuck(_, _) { is_stuck(book) }
+  // The driver has done all that they could until `at`, and still has driving to do then.
+  claim if fails :stuck(name, at) {
+    is_stuck(book, name, at) and any done, step in steps {
+      start = after_steps(old book.log, steps[..done], book.began, book.rules.clocks)
+      is_mid_leg(book.log, start, step.task, book.rules.clocks)
+    }
+  }
+
+  claim book.rules == old book.rules and book.began == old book.began
   claim terminates
 
   var stages = List<Stage>()
@@ -51,19 +62,29 @@ spec fn adds_spans(book: Logbook, earlier: Logbook, spans: [Span]) -> Bool {
     and may_all_follow(spans, earlier.log, earlier.began, earlier.rules.clocks)
 }
 
+// Whether `book` goes on from `earlier` as a leg should, with this many minutes of driving.
+spec fn drives_on(book: Logbook, earlier: Logbook, driven: Int) -> Bool {
+  is_under_way(book.log, earlier.log, earlier.rules.clocks)
+    and driven_since(book.log, earlier.log) == driven
+}
+
 // What the log will be once the driver has done this much more driving.
 spec fn after_driving(book: Logbook, length: Int) -> [Activity] {
   after_leg(book.log, length, book.began, book.rules.clocks)
 }
 
-spec fn is_stuck(book: Logbook) -> Bool {
-  any clock in book.rules.clocks {
-    forbids_driving(book.log, clock) and not clock.is_cleared_by_time_off()
+// Whether the log ends at `at`, with the named clock full, and no time off able to clear it.
+spec fn is_stuck(book: Logbook, name: Str, at: Int) -> Bool {
+  at == book.now() and any clock in book.rules.clocks {
+    clock.name == name and forbids_driving(book.log, clock) and not clock.is_cleared_by_time_off()
   }
 }
 
 fn carry_out(edit book: Logbook, step: Step) -> Stage {
-  claim if fails :stuck(_, _) { is_stuck(book) }
+  claim if fails :stuck(name, at) {
+    is_stuck(book, name, at) and is_mid_leg(book.log, old book.log, step.task, book.rules.clocks)
+  }
+
   claim if succeeds { result.step == step and result.start == old book.now() }
   claim if succeeds {
     does_its_step(result) and adds_spans(book, old book, result.spans)
@@ -98,7 +119,9 @@ fn stay_until(edit book: Logbook, activity: Activity, end: Int) -> List<Span> {
 }
 
 fn drive_leg(edit book: Logbook, length: Length) -> List<Span> {
-  claim if fails :stuck(_, _) { is_stuck(book) }
+  claim is_under_way(book.log, old book.log, book.rules.clocks)
+  claim if fails { driven_since(book.log, old book.log) < length }
+  claim if fails :stuck(name, at) { is_stuck(book, name, at) }
   claim if succeeds {
     adds_spans(book, old book, result) and driving_time(result) == length
   }
@@ -112,10 +135,19 @@ fn drive_leg(edit book: Logbook, length: Length) -> List<Span> {
   var spans = List<Span>(), left: Int = length
   while left > 0 {
     invariant left >= 0 and driving_time(spans) + left == length
+    invariant drives_on(book, old book, length - left)
     invariant after_driving(book, left) == after_driving(old book, length)
     decreases last_instant - book.now()
 
     if book.now() + left > last_instant { fail PlanError.past_calendar }
+    prove every log: List<Activity> {
+      if is_under_way(log, book.log, book.rules.clocks) {
+        is_under_way(log, old book.log, book.rules.clocks)
+      }
+    } by {
+      stays_under_way(log, book.log, old book.log, book.rules.clocks)
+    }
+
     span = if may_drive(book) { drive_piece(edit book, left) } else { take_rest(edit book) }
     if span.activity == :drive { left -= span.length }
     spans.push(span)
@@ -138,6 +170,7 @@ fn may_drive(book: Logbook) -> Bool {
 fn drive_piece(edit book: Logbook, most: Length) -> Span {
   require may_drive(book), book.now() + most <= last_instant
   claim adds_span(book, old book, result) and result.activity == :drive and result.length <= most
+  claim drives_on(book, old book, result.length)
   claim after_driving(book, most - result.length) == after_driving(old book, most)
 
   start = book.now()
@@ -156,7 +189,8 @@ fn drive_piece(edit book: Logbook, most: Length) -> Span {
 // fill up meanwhile. It then forces a span of its own, so the schedule shows what each clock costs.
 fn take_rest(edit book: Logbook) -> Span {
   require not may_drive(book)
-  claim if fails :stuck(_, _) { is_stuck(book) }
+  claim drives_on(book, old book, 0)
+  claim if fails :stuck(name, at) { is_stuck(book, name, at) }
   claim if succeeds {
     adds_span(book, old book, result) and not result.forced_by.is_empty()
   }
@@ -172,6 +206,7 @@ fn take_rest(edit book: Logbook) -> Span {
 
   var length = 0
   while forced_by.any(index => book.is_stopped_by(index)) {
+    invariant drives_on(book, old book, 0)
     invariant every left: Length { after_driving(book, left) == after_driving(old book, left) }
     decreases last_instant - book.now()
 

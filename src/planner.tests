@@ -82,6 +82,15 @@ test "a clock that no time off clears stops the trip" {
   expect outline([clock], [:spend(:drive, hour + 1)]) fails :stuck("total", 60)
 }
 
+test "a stuck trip names the clock that can't be cleared, and when driving was due" {
+  total = Clock { name: "total", limit: 8 * hour, counts: [:drive, :work] }
+  expect outline([stint, total], [:spend(:drive, 9 * hour)]) fails :stuck("total", 480)
+  expect outline([stint, total], [:spend(:work, 9 * hour), :spend(:drive, 1)]) fails :stuck(
+    "total",
+    540,
+  )
+}
+
 test "a trip can't run off the end of the calendar" {
   start = last_instant - 490
   expect stages_of([stint], [:spend(:work, 490)], start) succeeds

@@ -14,10 +14,24 @@ type Draft {
   reset_by: List<Rest>? = none,
 }
 
+spec fn has_unique_names(clocks: [Clock]) -> Bool {
+  every index, clock in clocks {
+    every earlier in 0..index { clocks[earlier].name != clock.name }
+  }
+}
+
 pub fn parse(text: Str) -> Rules {
+  // A name in the schedule or in a message can mean only one clock.
+  claim if succeeds { has_unique_names(result.clocks) }
+
   var rules = Rules {}, draft: Draft? = none
   var lines = source.statements(text)
   for edit line in lines {
+    invariant has_unique_names(rules.clocks)
+    invariant if draft is some(next) {
+      every clock in rules.clocks { clock.name != next.name }
+    }
+
     keyword = line.word()
     if keyword is "rest" | "clock" and draft.take() is some(done) {
       rules.clocks.push(done.finish())
