@@ -3,6 +3,7 @@
 // planner is right to give up. Each log's first minute is at `began`.
 import ./minutes { last_instant }
 import ./rules { Activity, Clock, forbids_driving }
+import ./safety { time_off_would_not_help }
 import ./schedule { extended }
 import ./trip { Step, Task }
 
@@ -14,6 +15,8 @@ pub spec fn fits_calendar(log: [Activity], began: Int) -> Bool { began + log.siz
 
 // A leg might never end, so it's followed only until it has left the calendar.
 pub spec fn after_leg(log: [Activity], length: Int, began: Int, clocks: [Clock]) -> [Activity] {
+  claim result.size >= log.size
+  claim if fits_calendar(result, began) { result.size >= log.size + length }
   decreases max(last_instant + 1 - began - log.size, 0)
 
   if length <= 0 or not fits_calendar(log, began) { return log }
@@ -67,6 +70,23 @@ pub spec fn is_mid_leg(log: [Activity], start: [Activity], task: Task, clocks: [
     and driven_since(log, start) < length
 }
 
+// Whether a task that began at the end of `start` has got as far as `log`, and what's left of it
+// won't fit in the calendar, even with no more rests.
+pub spec fn is_out_of_time(
+  log: [Activity],
+  start: [Activity],
+  task: Task,
+  began: Int,
+  clocks: [Clock],
+) -> Bool {
+  if task is :spend(:drive, length) {
+    left = length - driven_since(log, start)
+    is_mid_leg(log, start, task, clocks) and began + log.size + left > last_instant
+  } else {
+    log == start and not fits_calendar(after_task(log, task, began, clocks), began)
+  }
+}
+
 pub proof fn stays_under_way(
   log: [Activity],
   middle: [Activity],
@@ -78,4 +98,41 @@ pub proof fn stays_under_way(
   }
 
   if log.size > middle.size { stays_under_way(log[..log.size - 1], middle, start, clocks) }
+}
+
+pub proof fn a_stuck_leg_overruns(
+  log: [Activity],
+  length: Int,
+  began: Int,
+  clocks: [Clock],
+  clock: Clock,
+) {
+  require length > 0,
+    clocks.has(clock),
+    forbids_driving(log, clock),
+    not clock.is_cleared_by_time_off()
+  claim not fits_calendar(after_leg(log, length, began, clocks), began)
+  decreases max(last_instant + 1 - began - log.size, 0)
+
+  if fits_calendar(log, began) {
+    time_off_would_not_help(log, clock, 1)
+    a_stuck_leg_overruns(log + [Activity.off], length, began, clocks, clock)
+  }
+}
+
+pub proof fn earlier_steps_fit(
+  log: [Activity],
+  steps: [Step],
+  done: Int,
+  began: Int,
+  clocks: [Clock],
+) {
+  require 0 <= done <= steps.size
+  claim if fits_calendar(after_steps(log, steps, began, clocks), began) {
+    fits_calendar(after_steps(log, steps[..done], began, clocks), began)
+  }
+
+  if done < steps.size {
+    earlier_steps_fit(log, steps[..steps.size - 1], done, began, clocks)
+  }
 }

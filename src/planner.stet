@@ -1,7 +1,7 @@
 // Carries out a trip a minute at a time, driving whenever every clock allows it.
 import ./journey {
-  after_leg, after_steps, after_task, allows_driving, driven_since, is_mid_leg, is_under_way,
-  stays_under_way,
+  after_leg, after_steps, after_task, allows_driving, driven_since, fits_calendar, is_mid_leg,
+  is_out_of_time, is_under_way,
 }
 import ./logbook { Logbook }
 import ./minutes { Instant, Length, last_instant }
@@ -27,15 +27,21 @@ pub fn plan(edit book: Logbook, steps: [Step]) -> List<Stage> {
     continues(book, old book, after_stages(old book.log, result))
   }
 
-  claim if succeeds {
-    book.log == after_steps(old book.log, steps, book.began, book.rules.clocks)
-  }
+  // A trip is refused exactly when it wouldn't be over by the end of the calendar.
+  claim succeeds == fits_calendar(after_doing(old book, steps), book.began)
+  claim if succeeds { book.log == after_doing(old book, steps) }
 
   // The driver has done all that they could until `at`, and still has driving to do then.
   claim if fails :stuck(name, at) {
     is_stuck(book, name, at) and any done, step in steps {
-      start = after_steps(old book.log, steps[..done], book.began, book.rules.clocks)
-      is_mid_leg(book.log, start, step.task, book.rules.clocks)
+      is_mid_leg(book.log, after_doing(old book, steps[..done]), step.task, book.rules.clocks)
+    }
+  }
+
+  claim if fails :past_calendar {
+    any done, step in steps {
+      start = after_doing(old book, steps[..done])
+      is_out_of_time(book.log, start, step.task, book.began, book.rules.clocks)
     }
   }
 
@@ -43,7 +49,11 @@ pub fn plan(edit book: Logbook, steps: [Step]) -> List<Stage> {
   claim terminates
 
   var stages = List<Stage>()
-  for step in steps { stages.push(carry_out(edit book, step)) }
+  for done, step in steps {
+    proof journey.earlier_steps_fit(old book.log, steps, done + 1, book.began, book.rules.clocks)
+    stages.push(carry_out(edit book, step))
+  }
+
   stages
 }
 
@@ -68,9 +78,18 @@ spec fn drives_on(book: Logbook, earlier: Logbook, driven: Int) -> Bool {
     and driven_since(book.log, earlier.log) == driven
 }
 
+// What the log will be once the driver has done these steps.
+spec fn after_doing(book: Logbook, steps: [Step]) -> [Activity] {
+  after_steps(book.log, steps, book.began, book.rules.clocks)
+}
+
 // What the log will be once the driver has done this much more driving.
 spec fn after_driving(book: Logbook, length: Int) -> [Activity] {
   after_leg(book.log, length, book.began, book.rules.clocks)
+}
+
+spec fn has_time_for(book: Logbook, driving: Int) -> Bool {
+  fits_calendar(after_driving(book, driving), book.began)
 }
 
 // Whether the log ends at `at`, with the named clock full, and no time off able to clear it.
@@ -81,6 +100,12 @@ spec fn is_stuck(book: Logbook, name: Str, at: Int) -> Bool {
 }
 
 fn carry_out(edit book: Logbook, step: Step) -> Stage {
+  claim succeeds
+    == fits_calendar(after_task(old book.log, step.task, book.began, book.rules.clocks), book.began)
+  claim if fails :past_calendar {
+    is_out_of_time(book.log, old book.log, step.task, book.began, book.rules.clocks)
+  }
+
   claim if fails :stuck(name, at) {
     is_stuck(book, name, at) and is_mid_leg(book.log, old book.log, step.task, book.rules.clocks)
   }
@@ -120,6 +145,11 @@ fn stay_until(edit book: Logbook, activity: Activity, end: Int) -> List<Span> {
 
 fn drive_leg(edit book: Logbook, length: Length) -> List<Span> {
   claim is_under_way(book.log, old book.log, book.rules.clocks)
+  claim succeeds == has_time_for(old book, length)
+  claim if fails :past_calendar {
+    book.now() + length - driven_since(book.log, old book.log) > last_instant
+  }
+
   claim if fails { driven_since(book.log, old book.log) < length }
   claim if fails :stuck(name, at) { is_stuck(book, name, at) }
   claim if succeeds {
@@ -145,7 +175,7 @@ fn drive_leg(edit book: Logbook, length: Length) -> List<Span> {
         is_under_way(log, old book.log, book.rules.clocks)
       }
     } by {
-      stays_under_way(log, book.log, old book.log, book.rules.clocks)
+      journey.stays_under_way(log, book.log, old book.log, book.rules.clocks)
     }
 
     span = if may_drive(book) { drive_piece(edit book, left) } else { take_rest(edit book) }
@@ -190,6 +220,11 @@ fn drive_piece(edit book: Logbook, most: Length) -> Span {
 fn take_rest(edit book: Logbook) -> Span {
   require not may_drive(book)
   claim drives_on(book, old book, 0)
+  claim if fails {
+    every left: Length { not has_time_for(book, left) }
+  }
+
+  claim if fails :past_calendar { book.now() == last_instant }
   claim if fails :stuck(name, at) { is_stuck(book, name, at) }
   claim if succeeds {
     adds_span(book, old book, result) and not result.forced_by.is_empty()
@@ -201,7 +236,13 @@ fn take_rest(edit book: Logbook) -> Span {
   forced_by = stopping_clocks(book)
   for index in forced_by {
     clock = book.rules.clocks[index]
-    if not clock.is_cleared_by_time_off() { fail PlanError.stuck(clock.name, start) }
+    if not clock.is_cleared_by_time_off() {
+      prove every left: Length { not has_time_for(book, left) } by {
+        journey.a_stuck_leg_overruns(book.log, left, book.began, book.rules.clocks, clock)
+      }
+
+      fail PlanError.stuck(clock.name, start)
+    }
   }
 
   var length = 0

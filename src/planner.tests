@@ -96,6 +96,8 @@ test "a trip can't run off the end of the calendar" {
   expect stages_of([stint], [:spend(:work, 490)], start) succeeds
   expect stages_of([stint], [:spend(each(:work, :drive), 491)], start) fails :past_calendar
   expect stages_of([stint], [:spend(:drive, 481)], start) fails :past_calendar
+  expect stages_of([stint], [:spend(:drive, 481)], last_instant - 510) fails :past_calendar
+  expect stages_of([stint], [:spend(:drive, 481)], last_instant - 511) succeeds
 }
 
 fn appointment(opens: Instant?, closes: Instant) -> Task {
