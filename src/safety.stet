@@ -94,6 +94,23 @@ pub proof fn time_off_would_not_help(log: [Activity], clock: Clock, length: Int)
   }
 }
 
+// When the planner makes the driver rest for a clock, that frees them to drive, at the latest when
+// they've been off for as long as its window and each of its rests.
+pub proof fn time_off_would_help(log: [Activity], clock: Clock, length: Int) {
+  require clock.is_cleared_by_time_off()
+  require every rest in clock.reset_by { rest.length <= length }
+  require if clock.window is some(window) { window <= length }
+  claim not forbids_driving(extended(log, :off, length), clock)
+
+  rested = extended(log, :off, length)
+  ends_with_its_extension(log, :off, length)
+  if clock.reset_by.first_where(rest => rest.activities.has(:off)) is some(rest) {
+    prove ends_with_reset(rested, clock)
+  }
+
+  prove reading(rested, clock) == 0
+}
+
 // A clock that gets no warning never reads too low, at the start of the trip or later on, whatever
 // the driver did before the history begins.
 pub proof fn a_settled_clock_hides_nothing(
@@ -120,6 +137,14 @@ pub proof fn an_unsettled_clock_may_hide_driving(history: [Activity], clock: Clo
   claim reading([Activity.drive] + history, clock) == reading(history, clock) + 1
 
   driving_first_adds_no_reset(history, clock)
+}
+
+proof fn ends_with_its_extension(log: [Activity], activity: Activity, length: Int) {
+  claim every at in log.size..(log.size + length) {
+    extended(log, activity, length)[at] == activity
+  }
+
+  if length > 0 { ends_with_its_extension(log, activity, length - 1) }
 }
 
 proof fn resets_are_kept(earlier: [Activity], log: [Activity], later: [Activity], clock: Clock) {
