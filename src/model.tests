@@ -1,11 +1,7 @@
-// Compares the program, from the text of its files to the text of its schedule, with a slow model.
-// The model shares no code or types with it, and counts each clock afresh for every minute.
-import ./history
-import ./history_file
-import ./planner
-import ./report
-import ./rules_file
-import ./trip_file
+// Runs main on generated files, and compares its exit code and its output with a slow model's.
+// The model shares no code or types with the program, and counts each clock afresh every minute.
+import server/scenarios { CommandResult, run_command, write_file }
+import ./main
 
 // Lengths are a few minutes, so that limits, windows and rests often meet.
 type Few = Int where 1 <= it <= 7
@@ -27,6 +23,8 @@ type Past = List<(Doing, Few)> where it.size <= 5
 type Steps = List<ModelStep> where it.size <= 6
 
 data World { rests: [ModelRest; 2], clocks: Clocks, past: Past, steps: Steps }
+
+type Impossible { why: Text }
 
 fn hours(minutes: Int) -> Text { "{minutes / 60}:{(minutes % 60).zero_pad(2)}" }
 
@@ -54,7 +52,7 @@ fn World.rules_text(self) -> Text {
   text
 }
 
-fn World.real_output(self) -> Text? {
+fn World.write_files(self) {
   var past = "zone UTC\n", start = 0
   for (doing, length) in @past {
     past += "{stamp(start)} {doing.name}\n"
@@ -69,12 +67,19 @@ fn World.real_output(self) -> Text? {
       "appointment from {stamp(10 * tens)} to {stamp(10 * tens + span - 1)}"
   })
 
-  trip = trip_file.parse("zone UTC\nstart {stamp(start)}\n{steps.join("\n")}")
-  changes = history_file.parse(past, trip.start)
-  before = history.replay(rules_file.parse(@rules_text()), changes, trip.start)
-  var book = copy before
-  stages = planner.plan(edit book, trip.steps) catch :stuck(_, _) { return none }
-  report.format(before, stages, trip.zone)
+  write_file("rules", @rules_text())
+  write_file("history", past)
+  write_file("trip", "zone UTC\nstart {stamp(start)}\n{steps.join("\n")}")
+}
+
+fn World.has_just_rested(self, clock: ModelClock, log: [Doing]) -> Bool {
+  for index, rest in @rests {
+    kinds = [rest.kinds.0.name, rest.kinds.1.name]
+    rested = log.last_items(rest.length).count(doing => kinds.has(doing.name))
+    if clock.is_reset_by[index] and rested == rest.length { return true }
+  }
+
+  false
 }
 
 // Walks back from the end of the log, until it leaves the window or meets the end of a rest.
@@ -82,12 +87,7 @@ fn World.used(self, clock: ModelClock, log: [Doing]) -> Int {
   var total = 0
   for at in reverse 0..log.size {
     if clock.window_past_limit is some(extra) and log.size - at > clock.limit + extra { break }
-    for index, rest in @rests {
-      kinds = [rest.kinds.0.name, rest.kinds.1.name]
-      rested = log[..at + 1].last_items(rest.length).count(doing => kinds.has(doing.name))
-      if clock.is_reset_by[index] and rested == rest.length { return total }
-    }
-
+    if @has_just_rested(clock, log[..at + 1]) { break }
     if clock.counts.has(log[at]) { total += 1 }
   }
 
@@ -112,8 +112,8 @@ fn World.row(self, log: [Doing], start: Int) -> Text {
   "{shown(start)} {log[start].name} {hours(log.size - start)} {@columns(log)}"
 }
 
-// Returns the leg's rows, or none if resting for much longer than any rest or window doesn't help.
-fn World.drive(self, edit log: List<Doing>, length: Int) -> List<Text>? {
+// Returns the leg's rows, or fails if resting for much longer than any rest or window doesn't help.
+fn World.drive(self, edit log: List<Doing>, length: Int) -> List<Text> {
   var rows = List<Text>(), left = length
   while left > 0 {
     start = log.size
@@ -126,8 +126,13 @@ fn World.drive(self, edit log: List<Doing>, length: Int) -> List<Text>? {
 
       rows.push(@row(log, start))
     } else {
-      while @objectors(log).any(name => causes.has(name)) {
-        if log.size - start > 30 { return none }
+      while @objectors(log).first_where(name => causes.has(name)) is some(name) {
+        if log.size - start > 30 {
+          fail Impossible {
+            why: "clock `{name}` stops the driver at {shown(start)}, and no time off clears it",
+          }
+        }
+
         log.push(:off)
       }
 
@@ -144,18 +149,44 @@ fn World.stay(self, edit log: List<Doing>, doing: Doing, end: Int) -> List<Text>
   if end > start { [@row(log, start)] } else { [] }
 }
 
-fn World.model_lines(self) -> List<Text>? {
+fn World.warnings(self, history: [Doing]) -> List<Text> {
+  var lines = List<Text>()
+  for index, clock in @clocks {
+    var is_known = clock.window_past_limit is some(extra) and history.size >= clock.limit + extra
+    for end in 0..=history.size {
+      is_known = is_known or @has_just_rested(clock, history[..end])
+    }
+
+    if is_known { continue }
+    lines.push(
+      "Warning: the history is too short for clock c{index}, "
+        + "which is taken to be empty at {shown(0)}."
+    )
+  }
+
+  lines
+}
+
+fn World.schedule(self) -> CommandResult {
   var log = @past.flat_map(((doing, length)) => List.filled(length, doing))
-  var rows: List<Text> = ["Before the trip {@columns(log)}"], visits = List<Text>()
+  warnings = @warnings(log)
+  var visits = List<Text>(), exit_code: u8 = 0
+  var rows: List<Text> = [
+    "Time Activity Length {List.filled_by(@clocks.size, index => "c{index}").join(" ")} Note",
+    "Limits {@clocks.map(clock => hours(clock.limit)).join(" ")}",
+    "Before the trip {@columns(log)}",
+  ]
+
   for step in @steps {
     now = log.size
     rows += match step {
-      :leg(third) => try @drive(edit log, 3 * third)
-      :spend(:drive, length) => try @drive(edit log, length)
+      :leg(third) => @drive(edit log, 3 * third)
+      :spend(:drive, length) => @drive(edit log, length)
       :spend(doing, length) => @stay(edit log, doing, now + length)
       :off_until(tens) => @stay(edit log, :off, 10 * tens)
       :appointment(tens, span) => {
         due = 10 * tens + span - 1
+        if now > due { exit_code = 1 }
         verdict = if now > due { "MISSED by {hours(now - due)}" } else { "kept" }
         visits.push("No. {visits.size + 1} {shown(due)} {shown(now)} {verdict}")
         @stay(edit log, :wait, 10 * tens)
@@ -164,18 +195,27 @@ fn World.model_lines(self) -> List<Text>? {
   }
 
   rows.push("{shown(log.size)} end")
-  rows + visits
+  if not visits.is_empty() { rows += ["", "Appointment Due by Arrival Result"] + visits }
+  if not warnings.is_empty() { rows += [""] + warnings }
+  CommandResult { exit_code, stdout: "{rows.join("\n")}\n" }
 }
 
-// The output's lines without their padding, leaving out headings and warnings.
-fn figures(output: Str) -> List<Text> {
-  output.lines()
-    .filter(line => line.cut(' ').0 is not "" | "Time" | "Limits" | "Appointment" | "Warning:")
-    .map(line => line.words().list().join(" "))
-}
-
-test "the schedule matches a slow model" (worlds: [World; 5]) {
-  for world in worlds {
-    expect world.real_output().map(output => figures(output)) == world.model_lines()
+fn World.expected(self) -> CommandResult {
+  @schedule() catch e {
+    CommandResult { exit_code: 3, stderr: "driveclock: {e.why}\n" }
   }
+}
+
+fn without_padding(output: Str) -> Text {
+  output.split('\n').map(line => line.words().list().join(" ")).join("\n")
+}
+
+test "the command matches a slow model" (worlds: [World; 5]) with scenarios {
+  scenarios.run(main.main, autostart: false, () => {
+    for world in worlds {
+      world.write_files()
+      actual = run_command("rules history trip")
+      expect CommandResult { ..actual, stdout: without_padding(actual.stdout) } == world.expected()
+    }
+  })
 }
