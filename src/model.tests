@@ -1,5 +1,6 @@
 // Runs main on generated files, and compares its exit code and its output with a slow model's.
 // The model shares no code or types with the program, and counts each clock afresh every minute.
+import time
 import server/scenarios { CommandResult, run_command, write_file }
 import ./main
 
@@ -12,28 +13,92 @@ data ModelRest { length: Few, kinds: (Resting, Resting) }
 
 data ModelClock { limit: Few, counts: [Doing; 4], window_past_limit: Few?, is_reset_by: [Bool; 2] }
 
-type ModelStep =
-  | leg(Few)
-  | spend(Doing, Few)
-  | off_until(Few)
-  | appointment(opens: Few, open_for: Few)
+// When the history begins.
+table Era   | begins: Str {
+  new_month | "2027-02-28T23:30:00Z"
+  spring    | "2027-03-14T07:30:00Z"  // Chicago's clocks go forward at minute 30.
+  fall      | "2027-11-07T05:24:00Z"  // They go back at minute 96.
+  epoch     | "1969-12-31T23:30:00Z"
+  last_day  | "9999-12-30T22:40:00Z"  // The calendar ends at minute 80.
+}
+
+table Place | zone: Str {
+  chicago   | "America/Chicago"
+  kolkata   | "Asia/Kolkata"
+  utc       | "UTC"
+}
+
+table Label | words: Str {
+  unlabeled | ""
+  plain     | "to Denver"
+  awkward   | "Dock #4, Québec"
+}
+
+type Kind = leg | spend(Doing) | off_until | appointment_from | appointment_at | appointment_by
+
+data ModelStep { kind: Kind, length: Few, tens: Few, place: Place, label: Label }
+
+fn ModelStep.opens(self) -> Int { 10 * @tens }
+
+fn ModelStep.closes(self) -> Int {
+  if @kind == :appointment_from { @opens() + @length - 1 } else { @opens() }
+}
 
 type Clocks = List<ModelClock> where 1 <= it.size <= 3
-type Past = List<(Doing, Few)> where it.size <= 5
+type Past = List<(Doing, Few, Place)> where it.size <= 5
 type Steps = List<ModelStep> where it.size <= 6
 
-data World { rests: [ModelRest; 2], clocks: Clocks, past: Past, steps: Steps }
+data World {
+  era: Era,
+  home: Place,
+  rests: [ModelRest; 2],
+  clocks: Clocks,
+  past: Past,
+  steps: Steps,
+}
 
 type Impossible { why: Text }
 
 fn hours(minutes: Int) -> Text { "{minutes / 60}:{(minutes % 60).zero_pad(2)}" }
 
-// Minute 0 is when the history begins.
-fn stamp(minute: Int) -> Text {
-  "2027-03-{(1 + minute / 1440).zero_pad(2)} {hours(minute % 1440).pad_start(5, '0')}"
+// The place's minutes ahead of UTC, and what its time is called. Minute 0 is when the history
+// begins.
+fn World.offset(self, place: Place, minute: Int) -> (Int, Str) {
+  is_summer = (@era == :spring and minute >= 30) or (@era == :fall and minute < 96)
+  match place {
+    :utc => (0, "UTC")
+    :kolkata => (330, "IST")
+    :chicago => if is_summer { (-300, "CDT") } else { (-360, "CST") }
+  }
 }
 
-fn shown(minute: Int) -> Text { "{["Mon", "Tue", "Wed"][minute / 1440]} {stamp(minute)} UTC" }
+// The day of the week, and the date and time.
+fn World.wall_clock(self, place: Place, minute: Int) -> (Str, Text) {
+  began = time.parse(@era.begins) else panic("every era has a time")
+  seconds = began.seconds() + 60 * (minute + @offset(place, minute).0)
+  weekday =
+    ["Thu", "Fri", "Sat", "Sun", "Mon", "Tue", "Wed"][seconds.floor_div(86_400).floor_mod(7)]
+  (weekday, "{Moment.from_seconds(seconds)}".first_bytes(16).replace("T", " "))
+}
+
+fn World.stamp(self, place: Place, minute: Int) -> Text { @wall_clock(place, minute).1 }
+
+fn World.shown(self, minute: Int) -> Text {
+  (weekday, stamp) = @wall_clock(@home, minute)
+  "{weekday} {stamp} {@offset(@home, minute).1}"
+}
+
+// A time that comes twice in its own zone is refused, and has to be written in UTC.
+fn World.place_for(self, wanted: Place, minutes: [Int]) -> Place {
+  is_repeated = @era == :fall and wanted == :chicago and minutes.any(minute => 36 <= minute < 156)
+  if is_repeated { :utc } else { wanted }
+}
+
+fn World.check_calendar(self, minute: Int) {
+  if @era == :last_day and minute > 80 {
+    fail Impossible { why: "the trip runs past the end of the calendar" }
+  }
+}
 
 fn World.rules_text(self) -> Text {
   var text = ""
@@ -52,24 +117,42 @@ fn World.rules_text(self) -> Text {
   text
 }
 
-fn World.write_files(self) {
-  var past = "zone UTC\n", start = 0
-  for (doing, length) in @past {
-    past += "{stamp(start)} {doing.name}\n"
-    start += length
+fn World.history_text(self) -> Text {
+  var text = "", minute = 0
+  for (doing, length, wanted) in @past {
+    place = @place_for(wanted, [minute])
+    text += "zone {place.zone}\n{@stamp(place, minute)} {doing.name}\n"
+    minute += length
   }
 
-  steps = @steps.map(step => match step {
-    :leg(third) => "drive {3 * third}m"
-    :spend(doing, length) => "{doing.name} {length}m"
-    :off_until(tens) => "off until {stamp(10 * tens)}"
-    :appointment(tens, span) =>
-      "appointment from {stamp(10 * tens)} to {stamp(10 * tens + span - 1)}"
-  })
+  text
+}
 
-  write_file("rules", @rules_text())
-  write_file("history", past)
-  write_file("trip", "zone UTC\nstart {stamp(start)}\n{steps.join("\n")}")
+fn World.trip_text(self) -> Text {
+  var text = "zone {@home.zone}\nstart {@stamp(@home, @history().size)}\n", place = @home
+  for step in @steps {
+    next = @place_for(step.place, [step.opens(), step.closes()])
+    if next != place { text += "zone {next.zone}\n" }
+    place = next
+
+    opens = @stamp(place, step.opens())
+    text += match step.kind {
+      :leg => "drive {3 * step.length}m"
+      :spend(doing) => "{doing.name} {step.length}m"
+      :off_until => "off until {opens}"
+      :appointment_from => "appointment from {opens} to {@stamp(place, step.closes())}"
+      :appointment_at => "appointment at {opens}"
+      :appointment_by => "appointment by {opens}"
+    }
+
+    text += if step.label == :unlabeled { "\n" } else { " \"{step.label.words}\"\n" }
+  }
+
+  text
+}
+
+fn World.history(self) -> List<Doing> {
+  @past.flat_map(((doing, length, _)) => List.filled(length, doing))
 }
 
 fn World.has_just_rested(self, clock: ModelClock, log: [Doing]) -> Bool {
@@ -108,15 +191,16 @@ fn World.columns(self, log: [Doing]) -> Text {
 }
 
 // The row for the part of the log from `start` on.
-fn World.row(self, log: [Doing], start: Int) -> Text {
-  "{shown(start)} {log[start].name} {hours(log.size - start)} {@columns(log)}"
+fn World.row(self, log: [Doing], start: Int, note: Str) -> Text {
+  "{@shown(start)} {log[start].name} {hours(log.size - start)} {@columns(log)} {note}".trim_end()
 }
 
 // Returns the leg's rows, or fails if resting for much longer than any rest or window doesn't help.
-fn World.drive(self, edit log: List<Doing>, length: Int) -> List<Text> {
+fn World.drive(self, edit log: List<Doing>, length: Int, label: Str) -> List<Text> {
   var rows = List<Text>(), left = length
   while left > 0 {
     start = log.size
+    @check_calendar(start + left)
     causes = @objectors(log)
     if causes.is_empty() {
       while left > 0 and @objectors(log).is_empty() {
@@ -124,29 +208,30 @@ fn World.drive(self, edit log: List<Doing>, length: Int) -> List<Text> {
         left -= 1
       }
 
-      rows.push(@row(log, start))
+      rows.push(@row(log, start, label))
     } else {
       while @objectors(log).first_where(name => causes.has(name)) is some(name) {
         if log.size - start > 30 {
           fail Impossible {
-            why: "clock `{name}` stops the driver at {shown(start)}, and no time off clears it",
+            why: "clock `{name}` stops the driver at {@shown(start)}, and no time off clears it",
           }
         }
 
         log.push(:off)
       }
 
-      rows.push("{@row(log, start)} rest forced by {causes.join(", ")}")
+      rows.push(@row(log, start, "rest forced by {causes.join(", ")}"))
     }
   }
 
   rows
 }
 
-fn World.stay(self, edit log: List<Doing>, doing: Doing, end: Int) -> List<Text> {
+fn World.stay(self, edit log: List<Doing>, doing: Doing, end: Int, label: Str) -> List<Text> {
+  @check_calendar(end)
   start = log.size
   while log.size < end { log.push(doing) }
-  if end > start { [@row(log, start)] } else { [] }
+  if end > start { [@row(log, start, label)] } else { [] }
 }
 
 fn World.warnings(self, history: [Doing]) -> List<Text> {
@@ -160,7 +245,7 @@ fn World.warnings(self, history: [Doing]) -> List<Text> {
     if is_known { continue }
     lines.push(
       "Warning: the history is too short for clock c{index}, "
-        + "which is taken to be empty at {shown(0)}."
+        + "which is taken to be empty at {@shown(0)}."
     )
   }
 
@@ -168,7 +253,7 @@ fn World.warnings(self, history: [Doing]) -> List<Text> {
 }
 
 fn World.schedule(self) -> CommandResult {
-  var log = @past.flat_map(((doing, length)) => List.filled(length, doing))
+  var log = @history()
   warnings = @warnings(log)
   var visits = List<Text>(), exit_code: u8 = 0
   var rows: List<Text> = [
@@ -179,22 +264,26 @@ fn World.schedule(self) -> CommandResult {
 
   for step in @steps {
     now = log.size
-    rows += match step {
-      :leg(third) => @drive(edit log, 3 * third)
-      :spend(:drive, length) => @drive(edit log, length)
-      :spend(doing, length) => @stay(edit log, doing, now + length)
-      :off_until(tens) => @stay(edit log, :off, 10 * tens)
-      :appointment(tens, span) => {
-        due = 10 * tens + span - 1
-        if now > due { exit_code = 1 }
-        verdict = if now > due { "MISSED by {hours(now - due)}" } else { "kept" }
-        visits.push("No. {visits.size + 1} {shown(due)} {shown(now)} {verdict}")
-        @stay(edit log, :wait, 10 * tens)
-      }
+    label = step.label.words
+    rows += match step.kind {
+      :leg => @drive(edit log, 3 * step.length, label)
+      :spend(:drive) => @drive(edit log, step.length, label)
+      :spend(doing) => @stay(edit log, doing, now + step.length, label)
+      :off_until => @stay(edit log, :off, step.opens(), label)
+      :appointment_from | :appointment_at => @stay(edit log, :wait, step.opens(), label)
+      :appointment_by => []
+    }
+
+    if step.kind is :appointment_from | :appointment_at | :appointment_by {
+      due = step.closes()
+      if now > due { exit_code = 1 }
+      name = if label.is_empty() { "No. {visits.size + 1}" } else { label }
+      verdict = if now > due { "MISSED by {hours(now - due)}" } else { "kept" }
+      visits.push("{name} {@shown(due)} {@shown(now)} {verdict}")
     }
   }
 
-  rows.push("{shown(log.size)} end")
+  rows.push("{@shown(log.size)} end")
   if not visits.is_empty() { rows += ["", "Appointment Due by Arrival Result"] + visits }
   if not warnings.is_empty() { rows += [""] + warnings }
   CommandResult { exit_code, stdout: "{rows.join("\n")}\n" }
@@ -213,7 +302,9 @@ fn without_padding(output: Str) -> Text {
 test "the command matches a slow model" (worlds: [World; 5]) with scenarios {
   scenarios.run(main.main, autostart: false, () => {
     for world in worlds {
-      world.write_files()
+      write_file("rules", world.rules_text())
+      write_file("history", world.history_text())
+      write_file("trip", world.trip_text())
       actual = run_command("rules history trip")
       expect CommandResult { ..actual, stdout: without_padding(actual.stdout) } == world.expected()
     }
