@@ -54,7 +54,7 @@ pub fn Logbook.record(edit self, activity: Activity) {
 }
 
 // The minutes on each clock.
-pub fn Logbook.readings(self) -> List<Int> {
+pub fn Logbook.readings(self) -> List<Size> {
   claim result.size == @rules.clocks.size
   claim every index, clock in @rules.clocks { result[index] == reading(@log, clock) }
 

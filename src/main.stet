@@ -1,6 +1,8 @@
 // driveclock RULES HISTORY TRIP
 //
 // Reads the three files, plans the trip and prints its schedule.
+must not panic
+
 import cli
 import io
 import system

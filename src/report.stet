@@ -6,10 +6,11 @@ import ./local_time { format_instant }
 import ./logbook { Logbook }
 import ./minutes { Instant, format_length }
 import ./rules { Clock, settles }
-import ./schedule { Span, Stage }
+import ./schedule { Span, Stage, is_planned }
 
 // `before` is the driver's logbook as the trip starts.
 pub fn format(before: Logbook, stages: [Stage], home: Zone) -> Text {
+  proved require is_planned(stages, before.log, before.began, before.rules.clocks)
   claim every clock in before.rules.clocks {
     settles(before.log, clock) or result.contains(warning(clock, before.began, home))
   }
@@ -23,6 +24,8 @@ pub fn format(before: Logbook, stages: [Stage], home: Zone) -> Text {
 }
 
 fn schedule_table(before: Logbook, stages: [Stage], home: Zone) -> Text {
+  proved require is_planned(stages, before.log, before.began, before.rules.clocks)
+
   clocks = before.rules.clocks
   var rows: List<List<Text>> = [
     row(["Time", "Activity", "Length"], clocks.map(clock => clock.name), "Note"),
@@ -60,6 +63,8 @@ fn row(
 }
 
 fn note(span: Span, label: Str, clocks: [Clock]) -> Text {
+  proved require every index in span.forced_by { 0 <= index < clocks.size }
+
   if span.forced_by.is_empty() { return label }
   "rest forced by {span.forced_by.map(index => clocks[index].name).join(", ")}"
 }

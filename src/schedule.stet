@@ -1,6 +1,6 @@
 // A planned trip, and what it takes for a plan to be right. The planner is proved to meet the spec
 // functions here.
-import ./minutes { Instant, Length }
+import ./minutes { Instant, Length, last_instant }
 import ./rules { Activity, Clock, forbids_driving, reading }
 import ./trip { Appointment, Step }
 
@@ -10,8 +10,8 @@ pub data Span {
   start: Instant,
   length: Length,
   forced_by: List<Int>,  // The indexes of the clocks that forced this rest, if it was inserted.
-  readings: List<Int>,   // The minutes on each clock at the end.
-}
+  readings: List<Size>,  // The minutes on each clock at the end.
+} where start + length <= last_instant
 
 // How one step of the trip was carried out.
 pub data Stage { step: Step, start: Instant, spans: List<Span> }
