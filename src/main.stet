@@ -12,6 +12,7 @@ import ./local_time { format_instant }
 import ./planner
 import ./report
 import ./rules_file
+import ./schedule { Stage, is_planned }
 import ./source { SourceError }
 import ./trip_file
 
@@ -35,8 +36,32 @@ fn load<T: Owned>(file: cli.File, parse: fn(Str) -> T fails SourceError) -> T {
   }
 }
 
+spec fn keeps_appointments(stages: [Stage]) -> Bool {
+  every stage in stages {
+    if stage.step.task is :appointment(slot) { stage.start <= slot.closes }
+  }
+}
+
 // Prints the schedule, and returns whether it keeps every appointment.
 fn run(options: Options) -> Bool {
+  // What's printed is the report of a right plan for the three files, as they were read.
+  claim if succeeds {
+    any report.format(before, stages, home) returned text {
+      io.printed() == text.bytes
+        and is_planned(stages, before.log, before.began, before.rules.clocks)
+        and result == keeps_appointments(stages)
+        and (any rules_file.parse(_) returned rules { before.rules == rules })
+        and (any history_file.parse(_, _) returned changes {
+          identical(before, history.replay(before.rules, changes, before.now()))
+        })
+        and any trip_file.parse(_) returned trip {
+          before.now() == trip.start
+            and identical(home, trip.zone)
+            and stages.map(stage => stage.step) == trip.steps
+        }
+    }
+  }
+
   rules = load(options.rules, text => rules_file.parse(text))
   trip = load(options.trip, text => trip_file.parse(text))
   changes = load(options.history, text => history_file.parse(text, trip.start))
@@ -63,6 +88,13 @@ fn report_error(exit_code: u8, message: Str) -> u8 {
 }
 
 fn main() -> u8 {
+  claim every run(_) returned kept {
+    result == if kept { 0 } else { 1 }
+  }
+
+  claim if run failed _ { result >= 2 }
+  claim (result == 3) == (planner.plan failed _)
+
   options = cli.read<Options>("driveclock") catch e { return cli.report(e) }
   is_on_time = run(options) catch failure {
     return match failure {
