@@ -81,6 +81,20 @@ test "an empty history gets a warning for every clock" with scenarios {
   })
 }
 
+test "a label or a name can't hide a warning with a terminal escape" with scenarios {
+  with_tool(() => {
+    conceal = "\u{1b}[8m"
+    write_file("rules", "clock a{conceal}\nlimit 8h\ncounts drive")
+    write_file("history", "")
+    write_file(
+      "trip",
+      "zone UTC\nstart 2027-03-01 06:00\nappointment at 2027-03-01 07:00 \"{conceal}\"",
+    )
+    stdout = run_command(arguments).stdout
+    expect stdout.contains("Warning") and not stdout.contains("\u{1b}")
+  })
+}
+
 test "a mistake in the input names its file and line" with scenarios {
   with_tool(() => {
     expect run_command("trip history rules")

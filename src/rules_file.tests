@@ -60,6 +60,19 @@ test "a slip in a clock is refused, and not skipped" {
     == "5: expected `rest` or `clock`, but found `window`"
 }
 
+test "a window has to be longer than its limit, if only by a minute" {
+  clock = "clock a\nlimit 70h\ncounts drive"
+  expect mistake("{clock}\nwindow 70h")
+    == "1: clock `a` needs a window that's longer than its limit"
+  expect mistake("{clock}\nwindow 70h1m") == "none"
+}
+
+test "no line of a clock can replace an earlier one" {
+  text = "rest b is 1h of off\nclock a\nlimit 70h\ncounts drive\nwindow 8d\nreset by b"
+  line = each("limit 80h", "counts work", "window 7d", "reset by b")
+  expect mistake("{text}\n{line}") == "7: clock `a` already has a `{line.cut(' ').0}` line"
+}
+
 test "driving is refused wherever it comes in a rest" {
   activities = each("drive, off", "off, drive", "off, drive, wait")
   expect mistake("rest a is 1h of {activities}") == "1: driving can't be part of a rest"
