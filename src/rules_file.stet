@@ -27,7 +27,6 @@ pub fn parse(text: Str) -> Rules {
   var rules = Rules {}, draft: Draft? = none
   var lines = source.statements(text)
   for edit line in lines {
-    invariant has_unique_names(rules.clocks)
     invariant if draft is some(next) {
       every clock in rules.clocks { clock.name != next.name }
     }

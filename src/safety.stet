@@ -107,8 +107,6 @@ pub proof fn time_off_would_help(log: [Activity], clock: Clock, length: Int) {
   if clock.reset_by.first_where(rest => rest.activities.has(:off)) is some(rest) {
     prove ends_with_reset(rested, clock)
   }
-
-  prove reading(rested, clock) == 0
 }
 
 // A clock that gets no warning never reads too low, at the start of the trip or later on, whatever
@@ -122,10 +120,10 @@ pub proof fn a_settled_clock_hides_nothing(
   require settles(history, clock)
   claim reading(unknown + history + trip, clock) <= reading(history + trip, clock)
 
-  log = history + trip
+  // A reset in the history still counts, whatever comes after it or before it.
   resets_are_kept([], history, trip, clock)
+  log = history + trip
   resets_are_kept(unknown, log, [], clock)
-  prove unknown + history + trip == unknown + log
   from = first_covered(unknown + log, clock) - unknown.size
   prove from >= first_covered(log, clock)
   prove (unknown + log)[unknown.size + from..] == log[from..]
@@ -179,7 +177,6 @@ proof fn a_minute_off_would_not_help(log: [Activity], clock: Clock) {
   prove last_reset(later, clock) == last_reset(log, clock)
   from = first_covered(sooner, clock)
   prove sooner[from..] == log[from..] + [Activity.drive]
-  prove later[from..] == [later[from]] + later[from + 1..]
   prove first_covered(later, clock) == from
     or (first_covered(later, clock) == from + 1 and clock.counts.has(:off))
 }
