@@ -16,6 +16,8 @@
 4. The pieces of an interrupted leg add up to its driving time, and no time is lost between rows.
 5. I'm only made to rest while a clock forbids driving, and the schedule names that clock.
 6. Nothing after an appointment starts before it opens, and every late arrival is reported.
+7. My schedule warns me of every clock that may read too low because my history is too short.
+8. I'm only told that a trip can't be finished as written if that's so, with the true clock and time.
 
 ## Other rules
 - After a missed appointment, the trip goes on as if the truck were served on arrival.
@@ -23,7 +25,10 @@
 - An inserted rest is always `off`. It continues any qualifying time just before it, so it may be
   shorter than the declared rest. If another clock fills meanwhile, that clock gets a second row.
 - A rest is recognized by what the driver did, so 34 hours off also completes any shorter rest of `off`.
-- If a clock forbids driving and time off can't clear it, no schedule is printed.
+- If a clock forbids driving and time off can't clear it, no schedule is printed, and no warning
+  about the history. The message names the first such clock, and the time when driving was next due,
+  which is later than when the clock filled if it did so in another step or in another clock's rest.
+  If the rest of the leg wouldn't fit in the calendar anyway, the message says that instead.
 - A window rolls by the minute, not at midnight, and `1d` is always 24 hours.
 - Rules are refused if they have no clock, repeat a name or a clock's line, put `drive` in a rest,
   or give a clock a window that's no longer than its limit, which could never stop anyone.

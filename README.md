@@ -117,12 +117,36 @@ These are proved of every plan, for the rules, history and steps as they were re
   forbids driving in each of its minutes.
 - Nothing after an appointment starts before it opens, and an appointment counts as missed exactly
   when the truck arrives after it closes.
-- Planning ends. If it gives up because of a clock, no amount of time off from then on would let
-  the driver go on.
 
-The definitions are in src/rules.stet and src/schedule.stet, and src/safety.stet restates the main
-ones as an auditor would.
+These are proved of a trip that can't be finished:
 
-Reading the files, converting time zones, printing, the exit codes and the warning about a short
-history are only tested. So is that planning doesn't crash, and only runs out of calendar when it
-should. One test compares printed schedules with a slow, separate model, on generated rules and trips.
+- Planning ends, and it gives up exactly when a driver who drives whenever the clocks allow, and is
+  otherwise off during a leg, wouldn't finish by the end of the calendar.
+- If it blames a clock, the trip does reach the time that it gives, with driving still to do. That
+  clock forbids driving then, and no amount of time off would let the driver go on.
+- If it blames the calendar, what's left of a step wouldn't fit even with no more rests. The driver
+  was only made to rest for clocks that time off does clear.
+
+These are proved of the command:
+
+- It prints the report of such a plan, for the rules, history and trip that it read. It then exits
+  with 0 if every appointment is kept, and with 1 if not. It exits with 3 exactly when planning
+  gives up.
+- The report has a warning for each clock whose history goes back through neither one of its rests
+  nor its window. Any other clock never reads too low, at the start of the trip or later, whatever
+  the driver did before the history.
+- No rest that it accepts includes driving, and no two clocks share a name.
+- No input makes it panic. It can still run out of memory, on a history or a trip of many centuries.
+
+The definitions are in src/rules.stet, src/schedule.stet and src/journey.stet, and src/safety.stet
+restates the main ones as an auditor would.
+
+The proofs stop at the text. It's only tested that the files are read as their authors meant, that
+time zones are converted correctly, and that the tables, warnings and error messages show the right
+words and figures. Exit codes 2 and 4 are only tested too, and so is that a clock with enough history
+gets no warning.
+
+src/model.tests runs the command on generated files, and compares its exit code, its errors and all
+of its output but the padding with a slow, separate model. It draws every kind of step, labels and
+three zones, on dates that include both changes of daylight saving time and the calendar's end. Its
+limits and rests last minutes, so real lengths are left to the examples in the other tests.
