@@ -107,6 +107,15 @@ test "a mistake in the input names its file and line" with scenarios {
   })
 }
 
+test "a comment that ends with a lone carriage return doesn't hide a clock" with scenarios {
+  with_tool(() => {
+    pasted = "# From the insurer.\rclock leg\rlimit 4h\rcounts drive\rreset by break\r"
+    write_file("rules", example_rules + pasted)
+    expect run_command(arguments)
+      == refusal(2, "rules:27: this line has a line break that isn't LF or CR LF")
+  })
+}
+
 test "a trip that can't be finished gets no schedule" with scenarios {
   with_tool(() => {
     write_file("rules", "clock total\nlimit 33h\ncounts drive")
