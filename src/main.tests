@@ -116,6 +116,30 @@ test "a comment that ends with a lone carriage return doesn't hide a clock" with
   })
 }
 
+// Besides LF, these are all the characters at which Unicode says that a line must end.
+const odd_endings: List<Text> = ["\r", "\u{b}", "\u{c}", "\u{85}", "\u{2028}", "\u{2029}"]
+
+test "no line of any file is lost, however the one before it ends" with scenarios {
+  (file, text) =
+    each(("rules", example_rules), ("history", example_history), ("trip", example_trip))
+  comment = each("", " # A comment.")
+  odd = each(odd_endings)
+  lines = text.lines().filter(line => not line.is_empty())
+  with_tool(() => {
+    for number in 1..lines.size {
+      above = lines[..number].join("\n") + comment
+      below = lines[number..].join("\n")
+      write_file(file, "{above}{odd}{below}")
+      expect run_command(arguments)
+        == refusal(2, "{file}:{number}: this line has a line break that isn't LF or CR LF")
+
+      // Beside an LF, it leaves no doubt about where the line ends.
+      write_file(file, "{above}{odd}\r\n{odd}{below}")
+      expect run_command(arguments) == CommandResult { exit_code: 1, stdout: example_schedule }
+    }
+  })
+}
+
 test "a trip that can't be finished gets no schedule" with scenarios {
   with_tool(() => {
     write_file("rules", "clock total\nlimit 33h\ncounts drive")
