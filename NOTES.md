@@ -34,6 +34,8 @@
   or give a clock a window that's no longer than its limit, which could never stop anyone.
 - A history is refused if its times don't increase, or go past the trip's start. One that already
   breaks a limit is accepted, and so is an empty one.
+- Lines end with LF or CR LF. Any other line break inside a line, such as a lone CR, is refused,
+  even in a comment or a label.
 - A local time that daylight saving skips or repeats is refused.
 - Times run from 0000-01-02 to the start of 9999-12-31, in UTC. There's no other limit on a trip's
   length, and planning takes a few seconds and about 50 MB for each century that it covers.

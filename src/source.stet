@@ -1,6 +1,7 @@
 // What the three kinds of input file share: a statement on each line, made of words, with comments
 // after a #.
 import scan
+import unicode
 import ./minutes { Length, parse_length }
 import ./rules { Activity }
 
@@ -15,13 +16,27 @@ const word_ends = ascii_set(" \t\r,#\"")
 // The lines that aren't blank or just a comment.
 pub fn statements(text: Str) -> List<Line> {
   var lines = List<Line>()
-  for index, line in text.trim_prefix("\u{feff}").lines() {
+  for index, padded in text.trim_prefix("\u{feff}").lines() {
+    number = index + 1
+    line = unicode.trim(padded)
+
+    // Some editors would show two lines here, so a comment could hide what looks like a statement.
+    if line.chars.any(char => is_line_break(char)) {
+      fail SourceError {
+        line: number,
+        message: "this line has a line break that isn't LF or CR LF",
+      }
+    }
+
     var scanner = scan.new(line, scan.Comments { line: "#" })
-    if scanner.skip_to_token() is not none { lines.push(Line { number: index + 1, scanner }) }
+    if scanner.skip_to_token() is not none { lines.push(Line { number, scanner }) }
   }
 
   lines
 }
+
+// Whether Unicode says that a line must end at this character.
+fn is_line_break(char: Char) -> Bool { char is '\n'..='\r' | '\u{85}' | '\u{2028}' | '\u{2029}' }
 
 pub fn Line.error(self, message: Str) -> SourceError { SourceError { line: @number, message } }
 
