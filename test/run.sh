@@ -57,3 +57,8 @@ write_trip 'drive 320000h1m'
 expect_exit 0 "$PROGRAM" rules history trip
 driven=$(awk '$5 == "drive" { split($6, part, ":"); sum += part[1] * 60 + part[2] } END { print sum }' out)
 [ "$driven" = 19200001 ] || { echo "the pieces add up to $driven minutes"; exit 1; }
+
+# A mistyped year gets its schedule at once, which shows the mistake.
+write_trip 'appointment at 9027-03-01 06:00' 'drive 1h'
+expect_exit 0 timeout 10 "$PROGRAM" rules history trip
+expect_text out ' 61360728:00 '
