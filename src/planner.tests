@@ -1,3 +1,4 @@
+import ./history { Change, replay }
 import ./minutes { format_length }
 import ./rules { Clock, Rest, Rules }
 import ./trip { Appointment, Task }
@@ -132,4 +133,60 @@ test "a wait shortens the next rest only if the rest lists waiting" {
 test "time off until a set time is skipped if that has passed" {
   expect outline([stint], [:spend(:drive, hour), :off_until(100), :off_until(99)])
     == "drive 1:00, off 0:40"
+}
+
+type Few = Int where 1 <= it <= 7
+type Stay = work | wait | off
+
+table activity_of(stay: Stay) -> Activity {
+  :work => :work
+  :wait => :wait
+  :off  => :off
+}
+
+// A clock, a history and a trip with no legs. Their lengths have no unit yet.
+data Sketch {
+  counts: [Activity; 3],
+  window: Few?,
+  rest: (Few, [Stay; 2]),
+  past: [(Activity, Few); 3],
+  stays: [(Stay, Few); 3],
+  off_until: Few,
+  opens: Few,
+}
+
+// The clock's figure before the trip, and then each row's length and figure.
+fn Sketch.figures(self, unit: Int) -> List<Int> {
+  rest = Rest {
+    name: "r",
+    length: @rest.0 * unit,
+    activities: @rest.1.map(stay => activity_of(stay)),
+  }
+
+  var clock = Clock { name: "c", limit: 1, counts: copy @counts[..], reset_by: [rest] }
+  if @window is some(window) { clock.window = 3 * window * unit }
+
+  var changes = List<Change>(), start = 0
+  for (activity, length) in @past {
+    changes.push(Change { at: start, activity })
+    start += length * unit
+  }
+
+  opens = start + @opens * unit
+  var tasks: List<Task> = [:off_until(start + @off_until * unit), appointment(opens, opens)]
+  for (stay, length) in @stays { tasks.push(:spend(activity_of(stay), length * unit)) }
+
+  var book = replay(Rules { clocks: [clock] }, changes, start)
+  var figures: List<Int> = [book.readings()[0]]
+  for stage in plan(edit book, tasks.map(task => Step { task })) {
+    for span in stage.spans { figures += [span.length, span.readings[0]] }
+  }
+
+  figures
+}
+
+// Code that went through these minute by minute would run out of time.
+test "a history and stays of centuries are planned like those of minutes" (sketch: Sketch) {
+  century = 36_525 * 24 * hour
+  expect sketch.figures(century) == sketch.figures(1).map(figure => figure * century)
 }
