@@ -38,4 +38,5 @@
   even in a comment or a label.
 - A local time that daylight saving skips or repeats is refused.
 - Times run from 0000-01-02 to the start of 9999-12-31, in UTC. There's no other limit on a trip's
-  length, and planning takes a few seconds and about 50 MB for each century that it covers.
+  length. Legs and their forced rests take a few seconds for each century that they cover, and each
+  row takes about 0.6 KB. The length of a history's line or of any other step costs nothing.

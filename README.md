@@ -136,7 +136,7 @@ These are proved of the command:
   nor its window. Any other clock never reads too low, at the start of the trip or later, whatever
   the driver did before the history.
 - No rest that it accepts includes driving, and no two clocks share a name.
-- No input makes it panic. It can still run out of memory, on a history or a trip of many centuries.
+- No input makes it panic. It can still run out of memory, on a schedule with millions of rows.
 
 The definitions are in src/rules.stet, src/schedule.stet and src/journey.stet, and src/safety.stet
 restates the main ones as an auditor would.

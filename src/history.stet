@@ -38,7 +38,7 @@ pub fn replay(rules: Rules, history: [Change], trip_start: Instant) -> Logbook {
     }
 
     end = history.get(index + 1)?.at else trip_start
-    for _ in change.at..end { book.record(change.activity) }
+    if end > change.at { book.record(change.activity, end - change.at) }
   }
 
   book

@@ -9,8 +9,15 @@ test "each activity lasts until the next, and the last until the trip starts" {
     Change { at: 13, activity: :work },
   ]
   book = replay(duty, history, 15)
-  expect book.log == [:drive, :drive, :off, :work, :work]
-  expect book.readings() == [4]
+  expect book.began == 10 and book.now() == 15 and book.readings() == [4]
+
+  // A window of each length, for each activity, shows every minute of the log.
+  log = [Activity.drive, :drive, :off, :work, :work]
+  window = each(1..=5)
+  activity = each(Activity.all)
+  probe = Rules { clocks: [Clock { name: "probe", limit: 1, counts: [activity], window }] }
+  expect replay(probe, history, 15).readings()
+    == [log.last_items(window).count(done => done == activity)]
 }
 
 test "a history may already be past a limit" {

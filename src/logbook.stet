@@ -1,9 +1,22 @@
-// A driver's log, with a running reading for each clock, so that adding a minute doesn't mean
-// counting the whole log again.
-import ./minutes { Instant, last_instant }
+// A driver's log, with a running reading for each clock, so that adding to it doesn't mean counting
+// the whole log again. It's stored as runs of one activity, so a year costs no more than a minute.
+import ./minutes { Instant, Length, last_instant }
 import ./rules {
   Activity, Clock, Rest, Rules, ends_with_reset, ends_with_rest, first_covered, forbids_driving,
-  reading, settles,
+  last_reset, reading, settles,
+}
+import ./schedule { extended }
+
+// The minutes of a log from index `start` up to `end`.
+data Run { activity: Activity, start: Size, end: Size }
+
+// Whether the runs go through the whole log in order, each with the activity of its minutes.
+spec fn are_runs_of(runs: [Run], log: [Activity]) -> Bool {
+  (runs.last()?.end else 0) == log.size and every index, run in runs {
+    run.start == (if index == 0 { 0 } else { runs[index - 1].end })
+      and run.start < run.end <= log.size
+      and every at in run.start..run.end { log[at] == run.activity }
+  }
 }
 
 // One clock's state: it covers the log from index `from`, where it has counted `used` minutes.
@@ -23,11 +36,13 @@ spec fn is_last_end(end: Int, log: [Activity], activity: Activity) -> Bool {
 pub type Logbook {
   pub readonly rules: Rules,
   pub readonly began: Instant,
-  pub readonly log: List<Activity>,
+  pub readonly log: ProofOnly<List<Activity>>,
+  runs: List<Run>,
   gauges: List<Gauge>,  // One for each clock.
   last_ends: [Int; 4],  // One for each activity.
 }
   claim @began + @log.size <= last_instant
+  claim are_runs_of(@runs, @log)
   claim @gauges.size == @rules.clocks.size
   claim every index, clock in @rules.clocks { is_accurate(@gauges[index], @log, clock) }
   claim every activity: Activity { is_last_end(@last_ends[Int(activity)], @log, activity) }
@@ -36,21 +51,38 @@ pub fn Logbook.new(take rules: Rules, began: Instant) -> Logbook {
   claim result.rules == old rules and result.began == began and result.log.is_empty()
 
   gauges = List.filled(rules.clocks.size, Gauge {})
-  Logbook { rules, began, log: [], gauges, last_ends: [0; 4] }
+  Logbook { rules, began, log: proof_only([]), runs: [], gauges, last_ends: [0; 4] }
 }
 
 // When the log ends.
-pub fn Logbook.now(self) -> Instant { @began + @log.size }
+pub fn Logbook.now(self) -> Instant {
+  claim result == @began + @log.size
 
-// Adds one minute to the log.
-pub fn Logbook.record(edit self, activity: Activity) {
-  require @now() < last_instant
-  claim @log == old @log + [activity]
+  @began + @size()
+}
+
+fn Logbook.size(self) -> Size {
+  claim result == @log.size
+
+  @runs.last()?.end else 0
+}
+
+// Adds `length` minutes of one activity to the log.
+pub fn Logbook.record(edit self, activity: Activity, length: Length) {
+  require @now() + length <= last_instant
+  claim @log == extended(old @log, activity, length)
   claim @rules == old @rules and @began == old @began
 
-  @gauges = List.filled_by(@gauges.size, index => @gauge_after(index, activity))
-  @log.push(activity)
-  @last_ends[Int(activity)] = @log.size
+  start = @size()
+  end = start + length
+  @gauges = List.filled_by(@gauges.size, index => @gauge_after(index, activity, length))
+  @log = proof_only(extended(@log, activity, length))
+  @last_ends[Int(activity)] = end
+  if @runs.last()?.activity == activity {
+    @runs[@runs.size - 1].end = end
+  } else {
+    @runs.push(Run { activity, start, end })
+  }
 }
 
 // The minutes on each clock.
@@ -66,7 +98,7 @@ pub fn Logbook.is_stopped_by(self, index: Int) -> Bool {
   require 0 <= index < @rules.clocks.size
   claim result == forbids_driving(@log, @rules.clocks[index])
 
-  @gauge_after(index, :drive).used > @rules.clocks[index].limit
+  @gauge_after(index, :drive, 1).used > @rules.clocks[index].limit
 }
 
 // Whether time from before the log began could still be on the clock at this index.
@@ -74,34 +106,82 @@ pub fn Logbook.is_too_short_for(self, index: Int) -> Bool {
   require 0 <= index < @rules.clocks.size
   claim result == not settles(@log, @rules.clocks[index])
 
-  is_window_covered = @rules.clocks[index].window is some(window) and window <= @log.size
+  is_window_covered = @rules.clocks[index].window is some(window) and window <= @size()
   @gauges[index].from == 0 and not is_window_covered
 }
 
-// What a clock's gauge would be after one more minute.
-fn Logbook.gauge_after(self, index: Int, activity: Activity) -> Gauge {
+// What a clock's gauge would be after `length` more minutes of one activity.
+fn Logbook.gauge_after(self, index: Int, activity: Activity, length: Length) -> Gauge {
   require 0 <= index < @rules.clocks.size
-  claim is_accurate(result, @log + [activity], @rules.clocks[index])
+  claim is_accurate(result, extended(@log, activity, length), @rules.clocks[index])
 
   clock = @rules.clocks[index]
-  size = @log.size + 1
-  if clock.reset_by.any(rest => @would_complete(rest, activity)) { return Gauge { from: size } }
-
-  var gauge = @gauges[index]
-  if clock.counts.has(activity) { gauge.used += 1 }
-  if clock.window is some(window) and size - gauge.from > window {
-    if clock.counts.has(@log[gauge.from]) { gauge.used -= 1 }
-    gauge.from += 1
+  start = @size()
+  end = start + length
+  if clock.reset_by.any(rest => @would_complete(rest, activity, length)) {
+    return Gauge { from: end }
   }
 
-  gauge
+  proof a_reset_lasts_to_the_end(@log, clock, activity, length)
+  gauge = @gauges[index]
+  from = if clock.window is some(window) { max(gauge.from, end - window) } else { gauge.from }
+  dropped = @count(clock.counts, gauge.from, min(from, start))
+  added = if clock.counts.has(activity) { end - max(from, start) } else { 0 }
+  proof extending_adds_to_a_count(@log, clock.counts, from, activity, length)
+  prove from == first_covered(extended(@log, activity, length), clock)
+  prove gauge.used == dropped + @log[min(from, start)..].count(done => clock.counts.has(done))
+  Gauge { from, used: gauge.used - dropped + added }
 }
 
-// Whether the log would end with the whole rest after one more minute.
-fn Logbook.would_complete(self, rest: Rest, next: Activity) -> Bool {
-  claim result == ends_with_rest(@log + [next], rest)
+proof fn extending_adds_to_a_count(
+  log: [Activity],
+  counts: [Activity],
+  from: Int,
+  activity: Activity,
+  length: Int,
+) {
+  require length >= 0, 0 <= from <= log.size + length
+  claim extended(log, activity, length)[from..].count(done => counts.has(done))
+    == log[min(from, log.size)..].count(done => counts.has(done))
+      + if counts.has(activity) { log.size + length - max(from, log.size) } else { 0 }
 
-  start = @log.size + 1 - rest.length
+  if length > 0 and from < log.size + length {
+    extending_adds_to_a_count(log, counts, from, activity, length - 1)
+  }
+}
+
+// While one activity goes on, a rest that's complete stays so. So only its end needs a look.
+proof fn a_reset_lasts_to_the_end(log: [Activity], clock: Clock, activity: Activity, length: Int) {
+  require not ends_with_reset(extended(log, activity, length), clock)
+  claim last_reset(extended(log, activity, length), clock) == last_reset(log, clock)
+
+  if length > 1 { a_reset_lasts_to_the_end(log, clock, activity, length - 1) }
+}
+
+// How many of the log's minutes from index `from` up to `to` have one of these activities.
+fn Logbook.count(self, activities: [Activity], from: Int, to: Int) -> Int {
+  require 0 <= from <= to <= @size()
+  claim result == @log[from..to].count(activity => activities.has(activity))
+
+  var total = 0, at = from
+  while at < to {
+    invariant from <= at <= to
+    invariant total == @log[from..at].count(activity => activities.has(activity))
+
+    run = @runs[@runs.partition_point(earlier => earlier.end <= at)]
+    end = min(run.end, to)
+    if activities.has(run.activity) { total += end - at }
+    at = end
+  }
+
+  total
+}
+
+// Whether the log would end with the whole rest after `length` more minutes of one activity.
+fn Logbook.would_complete(self, rest: Rest, next: Activity, length: Length) -> Bool {
+  claim result == ends_with_rest(extended(@log, next, length), rest)
+
+  start = @size() + length - rest.length
   start >= 0 and rest.activities.has(next) and @has_only(rest.activities, start)
 }
 

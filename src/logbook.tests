@@ -7,10 +7,7 @@ const rolling = Clock { name: "rolling", limit: 60, counts: [:drive], window: 10
 
 fn logbook_after(clocks: [Clock], spans: [(Activity, Int)]) -> Logbook {
   var book = Logbook(Rules { clocks }, 0)
-  for (activity, length) in spans {
-    for _ in 0..length { book.record(activity) }
-  }
-
+  for (activity, length) in spans { book.record(activity, length) }
   book
 }
 

@@ -1,4 +1,4 @@
-// Carries out a trip a minute at a time, driving whenever every clock allows it.
+// Carries out a trip. A leg goes a minute at a time, driving whenever every clock allows it.
 import ./journey {
   after_leg, after_steps, after_task, allows_driving, driven_since, fits_calendar, is_mid_leg,
   is_out_of_time, is_under_way,
@@ -139,7 +139,7 @@ fn stay_until(edit book: Logbook, activity: Activity, end: Int) -> List<Span> {
   if end <= start { return [] }
   if end > last_instant { fail PlanError.past_calendar }
 
-  for _ in start..end { book.record(activity) }
+  book.record(activity, end - start)
   [Span { activity, start, length: end - start, forced_by: [], readings: book.readings() }]
 }
 
@@ -208,7 +208,7 @@ fn drive_piece(edit book: Logbook, most: Length) -> Span {
   while length < most and may_drive(book) {
     invariant after_driving(book, most - length) == after_driving(old book, most)
 
-    book.record(:drive)
+    book.record(:drive, 1)
     length += 1
   }
 
@@ -252,7 +252,7 @@ fn take_rest(edit book: Logbook) -> Span {
     decreases last_instant - book.now()
 
     if book.now() == last_instant { fail PlanError.past_calendar }
-    book.record(:off)
+    book.record(:off, 1)
     length += 1
   }
 
