@@ -132,6 +132,8 @@ These are proved of the command:
 - It prints the report of such a plan, for the rules, history and trip that it read. It then exits
   with 0 if every appointment is kept, and with 1 if not. It exits with 3 exactly when planning
   gives up.
+- Once it accepts the command line, it fails in only two other ways: with 2 if a file can't be read
+  or parsed, and with 4 if writing the output fails.
 - The report has a warning for each clock whose history goes back through neither one of its rests
   nor its window. Any other clock never reads too low, at the start of the trip or later, whatever
   the driver did before the history.
@@ -143,8 +145,8 @@ restates the main ones as an auditor would.
 
 The proofs stop at the text. It's only tested that the files are read as their authors meant, that
 time zones are converted correctly, and that the tables, warnings and error messages show the right
-words and figures. Exit codes 2 and 4 are only tested too, and so is that a clock with enough history
-gets no warning.
+words and figures, with no row left out. Which files and command lines are accepted is only tested
+too, and so is that a clock with enough history gets no warning.
 
 src/model.tests runs the command on generated files, and compares its exit code, its errors and all
 of its output but the padding with a slow, separate model. It draws every kind of step, labels and

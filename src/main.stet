@@ -62,6 +62,15 @@ fn run(options: Options) -> Bool {
     }
   }
 
+  // It fails only for these causes, and blames the right one.
+  claim (fails :bad_input(_))
+    == (io.read_text failed _
+      or rules_file.parse failed _
+      or trip_file.parse failed _
+      or history_file.parse failed _)
+  claim (fails :impossible_trip(_)) == (planner.plan failed _)
+  claim (fails :lost_output(_)) == (io.with_stdout failed _)
+
   rules = load(options.rules, text => rules_file.parse(text))
   trip = load(options.trip, text => trip_file.parse(text))
   changes = load(options.history, text => history_file.parse(text, trip.start))
@@ -88,11 +97,14 @@ fn report_error(exit_code: u8, message: Str) -> u8 {
 }
 
 fn main() -> u8 {
+  claim cli.read failed _ or any cli.read<Options>(_) returned options { run(options) called }
   claim every run(_) returned kept {
     result == if kept { 0 } else { 1 }
   }
 
   claim if run failed _ { result >= 2 }
+  claim if run failed :bad_input(_) { result == 2 }
+  claim if run failed :lost_output(_) { result == 4 }
   claim (result == 3) == (planner.plan failed _)
 
   options = cli.read<Options>("driveclock") catch e { return cli.report(e) }
