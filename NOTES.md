@@ -6,8 +6,21 @@
   and may take one past its limit, but only driving is ever interrupted.
 - **Should a rest be longer or earlier than it has to be, if the truck then arrives sooner?** We
   read "wherever the limits require them" as no. The dispatcher can write such a rest into the trip.
+  This can decide whether there's a schedule at all. Add a 22-hour clock that counts everything to
+  the example's rules, and `drive 12h` is refused, though `drive 8h`, `off 10h`, `drive 4h` fits.
+- **Should a rest that doesn't list `off` be inserted?** Only time off is. So a clock that only a
+  load check (`15m of work`) resets stops the trip, unless the dispatcher splits the leg by hand.
 - **What did the driver do before the history begins?** Every clock is taken to be empty there,
-  with no rest under way. The schedule warns of each clock for which that could matter.
+  with no rest under way. The schedule warns of each clock that could then read too low. A refused
+  trip has no such warning, though a clock can read too high if the history begins inside its rest.
+- **Should a history say when it was taken?** Its last line lasts until the trip starts. So a stale
+  file that ends with `off` credits the driver with rest that they may not have had, and gets no
+  warning. The alternative is a closing line with a time, and a warning if the trip starts later.
+- **Should `zone EST` and `zone MST` be refused?** They're accepted, as the fixed offsets that the
+  time zone database makes them. Someone who means Denver in July gets times that are an hour late,
+  so a missed appointment can show as kept.
+- **Should a trip have a longest length?** It has none, so a mistyped year is planned as written,
+  and a leg of thousands of years would take minutes and gigabytes for its millions of rows.
 
 ## Rules that must always hold
 1. No minute of driving that I'm given takes any clock past its limit, counting my history.

@@ -37,7 +37,8 @@ which it may, so no rest is earlier or longer than it has to be. That isn't alwa
 arrival: to try a longer rest, add an `off` step to the trip.
 
 The exit code is 0 if every appointment is kept, 1 if one is missed, 2 for a mistake in the input,
-3 if the trip can't be finished, and 4 if the output couldn't be written.
+3 if the trip can't be finished, and 4 if the output couldn't be written. A pipe that closes early,
+as with `| head`, ends it quietly with 141.
 
 ## The language
 
@@ -45,6 +46,9 @@ Each file has one statement on a line, and `#` starts a comment. A length is wri
 `10h30m` or `8d`. A time is written like `2027-03-01 06:00`, in the zone that the nearest `zone`
 line above it names. In each minute the driver does one of four activities: `drive`, `work`, `wait`
 or `off`, which includes time in the sleeper.
+
+Name a zone by its city. `EST` and `MST` have no daylight saving time, so in summer they're an hour
+behind `America/New_York` and `America/Denver`.
 
 ### Rules
 
@@ -118,7 +122,8 @@ These are proved of every plan, for the rules, history and steps as they were re
 - Nothing after an appointment starts before it opens, and an appointment counts as missed exactly
   when the truck arrives after it closes.
 
-These are proved of a trip that can't be finished:
+These are proved of a trip that can't be finished as written. It may still be possible with an
+earlier or longer rest, or with one of work or waiting, which the planner never inserts.
 
 - Planning ends, and it gives up exactly when a driver who drives whenever the clocks allow, and is
   otherwise off during a leg, wouldn't finish by the end of the calendar.
