@@ -6,8 +6,8 @@
   and may take one past its limit, but only driving is ever interrupted.
 - **Should a rest be longer or earlier than it has to be, if the truck then arrives sooner?** We
   read "wherever the limits require them" as no. The dispatcher can write such a rest into the trip.
-  This can decide whether there's a schedule at all. Add a 22-hour clock that counts everything to
-  the example's rules, and `drive 12h` is refused, though `drive 8h`, `off 10h`, `drive 4h` fits.
+  This can decide whether there's a schedule at all. With no history, the example's rules and a
+  22-hour clock that counts everything, `drive 12h` is refused, though 8 hours, 10 off and 4 fit.
 - **Should a rest that doesn't list `off` be inserted?** Only time off is. So a clock that only a
   load check (`15m of work`) resets stops the trip, unless the dispatcher splits the leg by hand.
 - **What did the driver do before the history begins?** Every clock is taken to be empty there,
