@@ -36,7 +36,7 @@ spec fn is_last_end(end: Int, log: [Activity], activity: Activity) -> Bool {
 pub type Logbook {
   pub readonly rules: Rules,
   pub readonly began: Instant,
-  pub readonly log: ProofOnly<List<Activity>>,
+  pub readonly log: ProofOnly<List<Activity>>,  // Each minute's activity, for claims.
   runs: List<Run>,
   gauges: List<Gauge>,  // One for each clock.
   last_ends: [Int; 4],  // One for each activity.
@@ -128,8 +128,6 @@ fn Logbook.gauge_after(self, index: Int, activity: Activity, length: Length) -> 
   dropped = @count(clock.counts, gauge.from, min(from, start))
   added = if clock.counts.has(activity) { end - max(from, start) } else { 0 }
   proof extending_adds_to_a_count(@log, clock.counts, from, activity, length)
-  prove from == first_covered(extended(@log, activity, length), clock)
-  prove gauge.used == dropped + @log[min(from, start)..].count(done => clock.counts.has(done))
   Gauge { from, used: gauge.used - dropped + added }
 }
 
@@ -165,7 +163,6 @@ fn Logbook.count(self, activities: [Activity], from: Int, to: Int) -> Int {
 
   var total = 0, at = from
   while at < to {
-    invariant from <= at <= to
     invariant total == @log[from..at].count(activity => activities.has(activity))
 
     run = @runs[@runs.partition_point(earlier => earlier.end <= at)]

@@ -165,6 +165,8 @@ fn drive_leg(edit book: Logbook, length: Length) -> List<Span> {
   var spans = List<Span>(), left: Int = length
   while left > 0 {
     invariant left >= 0 and driving_time(spans) + left == length
+
+    // The leg has gone as it should so far, which is what the claims about giving up need.
     invariant drives_on(book, old book, length - left)
     invariant after_driving(book, left) == after_driving(old book, length)
     decreases last_instant - book.now()
