@@ -47,8 +47,8 @@ Each file has one statement on a line, and `#` starts a comment. A length is wri
 line above it names. In each minute the driver does one of four activities: `drive`, `work`, `wait`
 or `off`, which includes time in the sleeper.
 
-Name a zone by its city. `EST` and `MST` have no daylight saving time, so in summer they're an hour
-behind `America/New_York` and `America/Denver`.
+Name a zone by its city. `EST`, `CST`, `MST` and `PST` are refused, since they leave out daylight
+saving time. Write `America/New_York` or `America/Denver`, say, or `America/Phoenix` for Arizona.
 
 ### Rules
 

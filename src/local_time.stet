@@ -8,7 +8,10 @@ import ./source { Line }
 
 pub fn read_zone(edit line: Line) -> Zone {
   name = line.word()
-  tzdata.load(name) else fail line.expected("a time zone such as America/Chicago or UTC", name)
+
+  // These two have no summer time, so someone who means New York or Denver would be an hour out.
+  found = if name is "EST" | "MST" { none } else { tzdata.load(name) }
+  found else fail line.expected("a time zone such as America/Chicago or UTC", name)
 }
 
 // Reads a date and a time of day, in the zone of the file's latest `zone` line.

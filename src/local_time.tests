@@ -22,3 +22,13 @@ test in_utc {
   "2027-03-01 24:00", "UTC"    => "expected a time of day such as 06:30, but found `24:00`"
   "2027-03-01 06:00:30", "UTC" => "expected a time of day such as 06:30, but found `06:00:30`"
 }
+
+fn is_accepted(zone_name: Str) -> Bool {
+  var line = copy source.statements(zone_name)[0]
+  found = read_zone(edit line) catch _ { return false }
+  found.name() == zone_name
+}
+
+test "every zone in the database is accepted but EST and MST" {
+  expect tzdata.names().filter(name => not is_accepted(name)) == ["EST", "MST"]
+}

@@ -6,6 +6,20 @@ const example_history: Str = embed "../examples/dana.history"
 const example_trip: Str = embed "../examples/salt-lake.trip"
 const example_schedule: Str = embed "../examples/salt-lake.schedule"
 
+const two_clocks = """
+  rest overnight is 10h of off
+  rest restart is 34h of off
+  clock driving
+    limit 11h
+    counts drive
+    reset by overnight
+  clock cycle
+    limit 70h
+    counts drive, work, wait
+    window 8d
+    reset by restart
+  """
+
 const arguments = "rules history trip"
 
 // Runs a test's commands on a machine that starts with the example's files.
@@ -104,6 +118,54 @@ test "a mistake in the input names its file and line" with scenarios {
 
     write_file("rules", "")
     expect run_command(arguments) == refusal(2, "rules: there are no clocks")
+  })
+}
+
+test "EST and MST are refused like CST and PST, wherever a zone is named" with scenarios {
+  name = each("EST", "MST", "CST", "PST", "est", "Mst")
+  (file, text, number) = each(
+    ("history", "zone {name}\n{example_history}", 1),
+    ("history", "{example_history}zone {name}# Unused.", 15),
+    ("trip", example_trip.replace("America/Chicago", name), 1),
+    ("trip", example_trip.replace("America/Denver", name), 8),
+  )
+  with_tool(() => {
+    write_file(file, text)
+    expect run_command(arguments) == refusal(
+      2,
+      "{file}:{number}: expected a time zone such as America/Chicago or UTC, but found `{name}`",
+    )
+  })
+}
+
+test "Phoenix still shows MST, and is an hour behind Albuquerque in July" with scenarios {
+  with_tool(() => {
+    write_file("rules", two_clocks)
+    write_file("history", "zone America/Phoenix\n2027-06-28 18:00 off\n2027-07-01 06:00 drive")
+    write_file(
+      "trip",
+      """
+        zone America/Phoenix
+        start 2027-07-01 06:00
+        drive 7h30m
+        zone America/Denver
+        appointment by 2027-07-01 14:00 "Albuquerque drop"
+        """,
+    )
+
+    stdout = """
+      Time                      Activity  Length  driving  cycle  Note
+      Limits                                        11:00  70:00
+      Before the trip                                0:00   0:00
+      Thu 2027-07-01 06:00 MST  drive       7:30     7:30   7:30
+      Thu 2027-07-01 13:30 MST  end
+
+      Appointment       Due by                    Arrival                   Result
+      Albuquerque drop  Thu 2027-07-01 13:00 MST  Thu 2027-07-01 13:30 MST  MISSED by 0:30
+
+      """
+
+    expect run_command(arguments) == CommandResult { exit_code: 1, stdout }
   })
 }
 
