@@ -30,6 +30,8 @@ Appointment     Due by                    Arrival                   Result
 Joliet pickup   Mon 2027-03-01 09:00 CST  Mon 2027-03-01 07:00 CST  kept
 Denver drop     Tue 2027-03-02 12:00 CST  Tue 2027-03-02 10:15 CST  kept
 Salt Lake drop  Wed 2027-03-03 18:00 CST  Thu 2027-03-04 07:00 CST  MISSED by 13:00
+
+Warning: the history stops at Sun 2027-02-28 17:00 CST, and the 13:00 until the trip starts is taken to be off.
 ```
 
 A clock's column shows the time on it at the end of each row. The truck moves in every minute in
@@ -82,6 +84,17 @@ Each line is a change of activity. It lasts until the next, and the last one unt
 
 For each clock, go back through a rest that resets it, or through its whole window. Otherwise the
 schedule ends with a warning that the clock was taken to be empty where the history begins.
+
+If the last timed line is earlier than the trip's start, even by a minute, the schedule ends with a
+warning that says from when, for how long and as what that time was counted, as in the example. An
+old file could otherwise credit the driver with a rest that they never had. To confirm a history,
+add a line at the trip's start. It may repeat the activity before it, and there's then no such
+warning:
+
+    2027-02-28 17:00 off
+    2027-03-01 06:00 off
+
+A refused trip prints no warning of either kind.
 
 ### Trip
 

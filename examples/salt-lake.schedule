@@ -20,3 +20,5 @@ Appointment     Due by                    Arrival                   Result
 Joliet pickup   Mon 2027-03-01 09:00 CST  Mon 2027-03-01 07:00 CST  kept
 Denver drop     Tue 2027-03-02 12:00 CST  Tue 2027-03-02 10:15 CST  kept
 Salt Lake drop  Wed 2027-03-03 18:00 CST  Thu 2027-03-04 07:00 CST  MISSED by 13:00
+
+Warning: the history stops at Sun 2027-02-28 17:00 CST, and the 13:00 until the trip starts is taken to be off.

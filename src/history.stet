@@ -1,6 +1,6 @@
 // What the driver did before the trip.
 import ./logbook { Logbook }
-import ./minutes { Instant }
+import ./minutes { Instant, Length }
 import ./rules { Activity, Rules }
 
 // A change of activity. It lasts until the next one, and the last one until the trip starts.
@@ -42,4 +42,13 @@ pub fn replay(rules: Rules, history: [Change], trip_start: Instant) -> Logbook {
   }
 
   book
+}
+
+// The time between a history's last line and the trip, and what the driver is taken to have done.
+pub data Gap { from: Instant, length: Length, activity: Activity }
+
+// Returns none if the history is empty, or has a line at the trip's start.
+pub fn gap(history: [Change], trip_start: Instant) -> Gap? {
+  last = try history.last()
+  Gap { from: last.at, length: try Length.of(trip_start - last.at), activity: last.activity }
 }

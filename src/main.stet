@@ -46,7 +46,7 @@ spec fn keeps_appointments(stages: [Stage]) -> Bool {
 fn run(options: Options) -> Bool {
   // What's printed is the report of a right plan for the three files, as they were read.
   claim if succeeds {
-    any report.format(before, stages, home) returned text {
+    any report.format(before, _, stages, home) returned text {
       io.printed() == text.bytes
         and is_planned(stages, before.log, before.began, before.rules.clocks)
         and result == keeps_appointments(stages)
@@ -84,7 +84,8 @@ fn run(options: Options) -> Bool {
     })
   }
 
-  io.with_stdout(print => print(report.format(before, stages, trip.zone))) catch e {
+  gap = history.gap(changes, trip.start)
+  io.with_stdout(print => print(report.format(before, gap, stages, trip.zone))) catch e {
     fail Failure.lost_output("the output is incomplete: {e.text()}")
   }
 

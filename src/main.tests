@@ -66,6 +66,8 @@ test "a rest keeps its full length when daylight saving time begins" with scenar
       Appointment  Due by                    Arrival                   Result
       No. 1        Sun 2027-03-14 08:00 CDT  Sun 2027-03-14 08:00 CDT  kept
 
+      Warning: the history stops at Sat 2027-03-13 09:00 CST, and the 11:00 until the trip starts is taken to be drive.
+
       """
 
     expect run_command(arguments) == CommandResult { stdout }
@@ -79,7 +81,9 @@ test "a history that doesn't settle a clock gets a warning" with scenarios {
       run_command(arguments).stdout.lines().filter(line => line.starts_with("Warning")).join("\n")
     expect warnings
       == "Warning: the history is too short for clock cycle, "
-        + "which is taken to be empty at Sun 2027-02-28 20:00 CST."
+        + "which is taken to be empty at Sun 2027-02-28 20:00 CST.\n"
+        + "Warning: the history stops at Sun 2027-02-28 20:00 CST, "
+        + "and the 10:00 until the trip starts is taken to be off."
   })
 }
 
@@ -92,6 +96,134 @@ test "an empty history gets a warning for every clock" with scenarios {
     })
 
     expect run_command(arguments).stdout.ends_with("\n\n{warnings.join("")}")
+  })
+}
+
+test "a stale history gets a warning, until a line at the start confirms it" with scenarios {
+  stale = """
+    zone America/Chicago
+    2027-02-25 18:00 off
+    2027-02-28 07:00 drive
+    2027-02-28 15:00 work
+    2027-02-28 17:00 off
+    """
+
+  timetable = """
+    Time                      Activity  Length  driving  cycle  Note
+    Limits                                        11:00  70:00
+    Before the trip                                0:00   0:00
+    Tue 2027-03-02 06:00 CST  drive       2:00     2:00   2:00  to Joliet
+    Tue 2027-03-02 08:00 CST  end
+
+    """
+
+  warning = "Warning: the history stops at Sun 2027-02-28 17:00 CST, "
+    + "and the 37:00 until the trip starts is taken to be off."
+
+  with_tool(() => {
+    write_file("rules", two_clocks)
+    write_file("trip", "zone America/Chicago\nstart 2027-03-02 06:00\ndrive 2h \"to Joliet\"")
+    for untimed in ["", "zone UTC", "# 2027-03-02 06:00 off"] {
+      write_file("history", "{stale}\n{untimed}")
+      expect run_command(arguments) == CommandResult { stdout: "{timetable}\n{warning}\n" }
+    }
+
+    write_file("history", "{stale}\n2027-03-02 06:00 off")
+    expect run_command(arguments) == CommandResult { stdout: timetable }
+  })
+}
+
+test "one assumed minute gets the last warning, in the schedule's zone" with scenarios {
+  with_tool(() => {
+    write_file("rules", two_clocks)
+    write_file(
+      "history",
+      """
+        zone America/New_York
+        2027-03-01 04:00 drive
+        2027-03-01 06:00 work
+        2027-03-01 06:59 work
+        """,
+    )
+    write_file(
+      "trip",
+      """
+        zone America/Chicago
+        start 2027-03-01 06:00
+        drive 1h
+        appointment by 2027-03-01 06:45 "Joliet pickup"
+        """,
+    )
+
+    stdout = """
+      Time                      Activity  Length  driving  cycle  Note
+      Limits                                        11:00  70:00
+      Before the trip                                2:00   3:00
+      Mon 2027-03-01 06:00 CST  drive       1:00     3:00   4:00
+      Mon 2027-03-01 07:00 CST  end
+
+      Appointment    Due by                    Arrival                   Result
+      Joliet pickup  Mon 2027-03-01 06:45 CST  Mon 2027-03-01 07:00 CST  MISSED by 0:15
+
+      Warning: the history is too short for clock driving, which is taken to be empty at Mon 2027-03-01 03:00 CST.
+      Warning: the history is too short for clock cycle, which is taken to be empty at Mon 2027-03-01 03:00 CST.
+      Warning: the history stops at Mon 2027-03-01 05:59 CST, and the 0:01 until the trip starts is taken to be work.
+
+      """
+
+    expect run_command(arguments) == CommandResult { exit_code: 1, stdout }
+  })
+}
+
+test "the assumed time is what really passes when daylight saving time begins" with scenarios {
+  with_tool(() => {
+    write_file("rules", two_clocks)
+    write_file(
+      "history",
+      """
+        zone America/Chicago
+        2027-03-11 18:00 off
+        2027-03-13 09:00 drive
+        2027-03-13 20:00 off
+        """,
+    )
+    write_file("trip", "zone America/Chicago\nstart 2027-03-14 06:00\ndrive 2h")
+
+    stdout = """
+      Time                      Activity  Length  driving  cycle  Note
+      Limits                                        11:00  70:00
+      Before the trip                               11:00  11:00
+      Sun 2027-03-14 06:00 CDT  off         1:00     0:00  11:00  rest forced by driving
+      Sun 2027-03-14 07:00 CDT  drive       2:00     2:00  13:00
+      Sun 2027-03-14 09:00 CDT  end
+
+      Warning: the history stops at Sat 2027-03-13 20:00 CST, and the 9:00 until the trip starts is taken to be off.
+
+      """
+
+    expect run_command(arguments) == CommandResult { stdout }
+  })
+}
+
+test "a history with no timed line is too short, but isn't stale" with scenarios {
+  with_tool(() => {
+    write_file("rules", two_clocks)
+    write_file("history", "zone America/Chicago")
+    write_file("trip", "zone America/Chicago\nstart 2027-03-01 06:00\ndrive 1h")
+
+    stdout = """
+      Time                      Activity  Length  driving  cycle  Note
+      Limits                                        11:00  70:00
+      Before the trip                                0:00   0:00
+      Mon 2027-03-01 06:00 CST  drive       1:00     1:00   1:00
+      Mon 2027-03-01 07:00 CST  end
+
+      Warning: the history is too short for clock driving, which is taken to be empty at Mon 2027-03-01 06:00 CST.
+      Warning: the history is too short for clock cycle, which is taken to be empty at Mon 2027-03-01 06:00 CST.
+
+      """
+
+    expect run_command(arguments) == CommandResult { stdout }
   })
 }
 

@@ -54,6 +54,7 @@ data World {
   rests: [ModelRest; 2],
   clocks: Clocks,
   past: Past,
+  confirmation: (Doing, Place)?,  // A last line for the history, at the trip's start.
   steps: Steps,
 }
 
@@ -120,12 +121,17 @@ fn World.rules_text(self) -> Text {
 fn World.history_text(self) -> Text {
   var text = "", minute = 0
   for (doing, length, wanted) in @past {
-    place = @place_for(wanted, [minute])
-    text += "zone {place.zone}\n{@stamp(place, minute)} {doing.name}\n"
+    text += @history_line(minute, doing, wanted)
     minute += length
   }
 
+  if @confirmation is some((doing, wanted)) { text += @history_line(minute, doing, wanted) }
   text
+}
+
+fn World.history_line(self, minute: Int, doing: Doing, wanted: Place) -> Text {
+  place = @place_for(wanted, [minute])
+  "zone {place.zone}\n{@stamp(place, minute)} {doing.name}\n"
 }
 
 fn World.trip_text(self) -> Text {
@@ -246,6 +252,13 @@ fn World.warnings(self, history: [Doing]) -> List<Text> {
     lines.push(
       "Warning: the history is too short for clock c{index}, "
         + "which is taken to be empty at {@shown(0)}."
+    )
+  }
+
+  if @confirmation is none and @past.last() is some((doing, length, _)) {
+    lines.push(
+      "Warning: the history stops at {@shown(history.size - length)}, "
+        + "and the {hours(length)} until the trip starts is taken to be {doing.name}."
     )
   }
 

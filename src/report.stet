@@ -2,6 +2,7 @@
 import printf
 import unicode { Align }
 import zone { Zone }
+import ./history { Gap }
 import ./local_time { format_instant }
 import ./logbook { Logbook }
 import ./minutes { Instant, format_length }
@@ -9,16 +10,16 @@ import ./rules { Clock, settles }
 import ./schedule { Span, Stage, is_planned }
 
 // `before` is the driver's logbook as the trip starts.
-pub fn format(before: Logbook, stages: [Stage], home: Zone) -> Text {
+pub fn format(before: Logbook, gap: Gap?, stages: [Stage], home: Zone) -> Text {
   proved require is_planned(stages, before.log, before.began, before.rules.clocks)
   claim every clock in before.rules.clocks {
-    settles(before.log, clock) or result.contains(warning(clock, before.began, home))
+    settles(before.log, clock) or result.contains(clock_warning(clock, before.began, home))
   }
 
   sections = [
     schedule_table(before, stages, home),
     appointment_table(stages, home),
-    warnings(before, home),
+    warnings(before, gap, home),
   ]
   sections.filter(section => not section.is_empty()).join("\n")
 }
@@ -86,22 +87,29 @@ fn appointment_table(stages: [Stage], home: Zone) -> Text {
   unicode.format_table(rows, [])
 }
 
-// A clock that the history doesn't settle may read too low, which the dispatcher has to know.
-fn warnings(before: Logbook, home: Zone) -> Text {
+// A clock may read too low if the history doesn't settle it, or stops before the trip starts. The
+// dispatcher has to know of both.
+fn warnings(before: Logbook, gap: Gap?, home: Zone) -> Text {
   claim every clock in before.rules.clocks {
-    settles(before.log, clock) or result.contains(warning(clock, before.began, home))
+    settles(before.log, clock) or result.contains(clock_warning(clock, before.began, home))
   }
 
   var text = ""
   for index, clock in before.rules.clocks {
-    if before.is_too_short_for(index) { text += warning(clock, before.began, home) }
+    if before.is_too_short_for(index) { text += clock_warning(clock, before.began, home) }
   }
 
+  if gap is some(assumed) { text += gap_warning(assumed, home) }
   text
 }
 
-fn warning(clock: Clock, began: Instant, home: Zone) -> Text {
+fn clock_warning(clock: Clock, began: Instant, home: Zone) -> Text {
   name = printf.replace_control_chars(clock.name)
   time = format_instant(began, home)
   "Warning: the history is too short for clock {name}, which is taken to be empty at {time}.\n"
+}
+
+fn gap_warning(gap: Gap, home: Zone) -> Text {
+  "Warning: the history stops at {format_instant(gap.from, home)}, and the "
+    + "{format_length(gap.length)} until the trip starts is taken to be {gap.activity.name}.\n"
 }

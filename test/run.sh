@@ -62,3 +62,9 @@ driven=$(awk '$5 == "drive" { split($6, part, ":"); sum += part[1] * 60 + part[2
 write_trip 'appointment at 9027-03-01 06:00' 'drive 1h'
 expect_exit 0 timeout 10 "$PROGRAM" rules history trip
 expect_text out ' 61360728:00 '
+
+# So does one in the history, and the warning gives it away.
+printf 'zone UTC\n0027-03-01 06:00 off\n' > history
+write_trip 'drive 1h'
+expect_exit 0 timeout 10 "$PROGRAM" rules history trip
+expect_text out 'stops at Mon 0027-03-01 06:00 UTC, and the 17531640:00 until the trip starts'
