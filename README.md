@@ -155,6 +155,9 @@ These are proved of the command:
 - The report has a warning for each clock whose history goes back through neither one of its rests
   nor its window. Any other clock never reads too low, at the start of the trip or later, whatever
   the driver did before the history.
+- If the history's last timed line is before the trip's start, the report ends with a warning for
+  exactly the minutes between them, and the activity that the clocks counted then. The closing
+  block of warnings has no others than these two kinds.
 - No rest that it accepts includes driving, and no two clocks share a name.
 - No input makes it panic. It can still run out of memory, on a schedule with millions of rows.
 
@@ -164,9 +167,10 @@ restates the main ones as an auditor would.
 The proofs stop at the text. It's only tested that the files are read as their authors meant, that
 time zones are converted correctly, and that the tables, warnings and error messages show the right
 words and figures, with no row left out. Which files and command lines are accepted is only tested
-too, and so is that a clock with enough history gets no warning.
+too, including that `EST` and `MST` are the only names in the time zone database that are refused.
 
 src/model.tests runs the command on generated files, and compares its exit code, its errors and all
-of its output but the padding with a slow, separate model. It draws every kind of step, labels and
-three zones, on dates that include both changes of daylight saving time and the calendar's end. Its
-limits and rests last minutes, so real lengths are left to the examples in the other tests.
+of its output but the padding with a slow, separate model. It draws every kind of step, labels,
+three zones, and both stale and confirmed histories, on dates that include both changes of daylight
+saving time and the calendar's end. Its limits and rests last minutes, so real lengths are left to
+the examples in the other tests.

@@ -49,6 +49,31 @@ pub data Gap { from: Instant, length: Length, activity: Activity }
 
 // Returns none if the history is empty, or has a line at the trip's start.
 pub fn gap(history: [Change], trip_start: Instant) -> Gap? {
+  claim (result is not none) == (history.last() is some(last) and last.at < trip_start)
+  claim if result is some(assumed) {
+    history.last() == Change { at: assumed.from, activity: assumed.activity }
+      and assumed.from + assumed.length == trip_start
+  }
+
   last = try history.last()
   Gap { from: last.at, length: try Length.of(trip_start - last.at), activity: last.activity }
+}
+
+// The driver is never credited with a minute that the history doesn't reach, unless the gap covers
+// that minute and has its activity. The gap covers no other minute.
+pub proof fn the_gap_is_all_that_is_assumed(
+  rules: Rules,
+  history: [Change],
+  trip_start: Instant,
+  minute: Instant,
+) {
+  require is_in_order(history, trip_start)
+
+  spec book = replay(rules, history, trip_start)
+  claim (book.began <= minute < book.now() and every change in history { change.at <= minute })
+    == (gap(history, trip_start) is some(assumed)
+      and assumed.from <= minute < assumed.from + assumed.length)
+  claim if gap(history, trip_start) is some(assumed) and assumed.from <= minute < trip_start {
+    book.log.get(minute - book.began) == assumed.activity
+  }
 }

@@ -46,13 +46,14 @@ spec fn keeps_appointments(stages: [Stage]) -> Bool {
 fn run(options: Options) -> Bool {
   // What's printed is the report of a right plan for the three files, as they were read.
   claim if succeeds {
-    any report.format(before, _, stages, home) returned text {
+    any report.format(before, gap, stages, home) returned text {
       io.printed() == text.bytes
         and is_planned(stages, before.log, before.began, before.rules.clocks)
         and result == keeps_appointments(stages)
         and (any rules_file.parse(_) returned rules { before.rules == rules })
         and (any history_file.parse(_, _) returned changes {
           identical(before, history.replay(before.rules, changes, before.now()))
+            and gap == history.gap(changes, before.now())
         })
         and any trip_file.parse(_) returned trip {
           before.now() == trip.start

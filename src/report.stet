@@ -16,6 +16,9 @@ pub fn format(before: Logbook, gap: Gap?, stages: [Stage], home: Zone) -> Text {
     settles(before.log, clock) or result.contains(clock_warning(clock, before.began, home))
   }
 
+  claim result.ends_with(warnings(before, gap, home))
+  claim if gap is some(assumed) { result.ends_with(gap_warning(assumed, home)) }
+
   sections = [
     schedule_table(before, stages, home),
     appointment_table(stages, home),
@@ -93,6 +96,12 @@ fn warnings(before: Logbook, gap: Gap?, home: Zone) -> Text {
   claim every clock in before.rules.clocks {
     settles(before.log, clock) or result.contains(clock_warning(clock, before.began, home))
   }
+
+  // The gap's warning comes last, and there's no other.
+  spec unsettled = before.rules.clocks.filter(clock => not settles(before.log, clock))
+  claim result.bytes
+    == unsettled.flat_map(clock => clock_warning(clock, before.began, home).bytes)
+      + (if gap is some(assumed) { gap_warning(assumed, home).bytes } else { [] })
 
   var text = ""
   for index, clock in before.rules.clocks {
