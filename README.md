@@ -46,8 +46,8 @@ as with `| head`, ends it quietly with 141.
 
 Each file has one statement on a line, and `#` starts a comment. A length is written like `45m`,
 `10h30m` or `8d`. A time is written like `2027-03-01 06:00`, in the zone that the nearest `zone`
-line above it names. In each minute the driver does one of four activities: `drive`, `work`, `wait`
-or `off`, which includes time in the sleeper.
+line above it names. In each minute the driver does one of five activities: `drive`, `work`, `wait`,
+`off` or `sleeper`.
 
 Name a zone by its city. `EST`, `CST`, `MST` and `PST` are refused, since they leave out daylight
 saving time. Write `America/New_York` or `America/Denver`, say, or `America/Phoenix` for Arizona.
@@ -70,6 +70,8 @@ saving time. Write `America/New_York` or `America/Denver`, say, or `America/Phoe
 | `counts ACTIVITY, …` | The activities that fill it. |
 | `window LENGTH` | Optional. Older minutes than this drop off the clock. |
 | `reset by NAME, …` | Optional. Any of these rests, declared above, empties the clock, and keeps it empty for as long as the rest goes on. |
+
+A list with `off` includes the sleeper. Listing `sleeper` doesn't include other time off.
 
 A full clock stops only driving. Work and waiting go on, and may take it past its limit.
 [examples/company.rules](examples/company.rules) has four clocks. It isn't a statement of any law.
@@ -116,8 +118,8 @@ The schedule is shown in the zone of `start`. Any step may end with a label in q
 | Step | Meaning |
 |-|-|
 | `drive LENGTH` | A leg, which is interrupted by rests as needed. |
-| `work LENGTH`, `wait LENGTH`, `off LENGTH` | That activity, in one piece. |
-| `off until TIME` | Time off, unless that time has passed. Use it to rest before an appointment. |
+| `work LENGTH`, `wait LENGTH`, `off LENGTH`, `sleeper LENGTH` | That activity, in one piece. |
+| `off until TIME`, `sleeper until TIME` | That activity, unless that time has passed. Use it to rest before an appointment. |
 | `appointment from TIME to TIME` | Wait until the first time. Arriving after the second misses it. |
 | `appointment at TIME` | The same, with one time for both. |
 | `appointment by TIME` | A deadline, with no waiting. |

@@ -28,7 +28,8 @@ test "a history that's out of order or overlaps the trip is refused" {
 
 test "a change needs a zone and one activity" {
   expect mistake("1970-01-01 01:00 drive") == "1: a time needs a `zone` line above it"
-  expect mistake("zone UTC\n1970-01-01 01:00") == "2: expected `drive`, `work`, `wait` or `off`"
+  expect mistake("zone UTC\n1970-01-01 01:00")
+    == "2: expected `drive`, `work`, `wait`, `off` or `sleeper`"
   expect mistake("zone UTC\n1970-01-01 01:00 off 10h")
     == "2: expected the end of the line, but found `10h`"
 }

@@ -32,7 +32,7 @@ pub spec fn after_task(log: [Activity], task: Task, began: Int, clocks: [Clock])
   match task {
     :spend(:drive, length) => after_leg(log, length, began, clocks)
     :spend(activity, length) => extended(log, activity, length)
-    :off_until(end) => extended(log, :off, end - now)
+    :rest_until(activity, end) => extended(log, activity, end - now)
     :appointment(slot) =>
       extended(log, :wait, if slot.opens is some(opens) { opens - now } else { 0 })
   }
@@ -55,7 +55,7 @@ pub spec fn is_under_way(log: [Activity], start: [Activity], clocks: [Clock]) ->
     :off => any clock in clocks {
       forbids_driving(earlier, clock) and clock.is_cleared_by_time_off()
     }
-    :work | :wait => false
+    :work | :wait | :sleeper => false
   }
 }
 

@@ -39,7 +39,7 @@ pub type Logbook {
   pub readonly log: ProofOnly<List<Activity>>,  // Each minute's activity, for claims.
   runs: List<Run>,
   gauges: List<Gauge>,  // One for each clock.
-  last_ends: [Int; 4],  // One for each activity.
+  last_ends: [Int; 5],  // One for each activity.
 }
   claim @began + @log.size <= last_instant
   claim are_runs_of(@runs, @log)
@@ -51,7 +51,7 @@ pub fn Logbook.new(take rules: Rules, began: Instant) -> Logbook {
   claim result.rules == old rules and result.began == began and result.log.is_empty()
 
   gauges = List.filled(rules.clocks.size, Gauge {})
-  Logbook { rules, began, log: proof_only([]), runs: [], gauges, last_ends: [0; 4] }
+  Logbook { rules, began, log: proof_only([]), runs: [], gauges, last_ends: [0; 5] }
 }
 
 // When the log ends.

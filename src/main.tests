@@ -227,6 +227,14 @@ test "a history with no timed line is too short, but isn't stale" with scenarios
   })
 }
 
+test "a rest or a clock may still be named sleeper" with scenarios {
+  with_tool(() => {
+    write_file("rules", example_rules.replace("overnight", "sleeper").replace("driving", "sleeper"))
+    stdout = example_schedule.replace("driving", "sleeper")
+    expect run_command(arguments) == CommandResult { exit_code: 1, stdout }
+  })
+}
+
 test "a label or a name can't hide a warning with a terminal escape" with scenarios {
   with_tool(() => {
     conceal = "\u{1b}[8m"

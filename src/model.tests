@@ -6,8 +6,8 @@ import ./main
 
 // Lengths are a few minutes, so that limits, windows and rests often meet.
 type Few = Int where 1 <= it <= 7
-type Doing = drive | work | wait | off
-type Resting = off | wait | work
+type Doing = drive | work | wait | off | sleeper
+type Resting = off | sleeper | wait | work
 
 data ModelRest { length: Few, kinds: (Resting, Resting) }
 
@@ -34,7 +34,14 @@ table Label | words: Str {
   awkward   | "Dock #4, Québec"
 }
 
-type Kind = leg | spend(Doing) | off_until | appointment_from | appointment_at | appointment_by
+type Kind =
+  | leg
+  | spend(Doing)
+  | off_until
+  | sleeper_until
+  | appointment_from
+  | appointment_at
+  | appointment_by
 
 data ModelStep { kind: Kind, length: Few, tens: Few, place: Place, label: Label }
 
@@ -146,6 +153,7 @@ fn World.trip_text(self) -> Text {
       :leg => "drive {3 * step.length}m"
       :spend(doing) => "{doing.name} {step.length}m"
       :off_until => "off until {opens}"
+      :sleeper_until => "sleeper until {opens}"
       :appointment_from => "appointment from {opens} to {@stamp(place, step.closes())}"
       :appointment_at => "appointment at {opens}"
       :appointment_by => "appointment by {opens}"
@@ -161,10 +169,18 @@ fn World.history(self) -> List<Doing> {
   @past.flat_map(((doing, length, _)) => List.filled(length, doing))
 }
 
+// Whether a word in one of the rules' lists takes in this activity.
+fn includes(word: Str, doing: Doing) -> Bool {
+  word == doing.name or (word == "off" and doing == :sleeper)
+}
+
+fn is_among(kinds: (Resting, Resting), doing: Doing) -> Bool {
+  includes(kinds.0.name, doing) or includes(kinds.1.name, doing)
+}
+
 fn World.has_just_rested(self, clock: ModelClock, log: [Doing]) -> Bool {
   for index, rest in @rests {
-    kinds = [rest.kinds.0.name, rest.kinds.1.name]
-    rested = log.last_items(rest.length).count(doing => kinds.has(doing.name))
+    rested = log.last_items(rest.length).count(doing => is_among(rest.kinds, doing))
     if clock.is_reset_by[index] and rested == rest.length { return true }
   }
 
@@ -177,7 +193,7 @@ fn World.used(self, clock: ModelClock, log: [Doing]) -> Int {
   for at in reverse 0..log.size {
     if clock.window_past_limit is some(extra) and log.size - at > clock.limit + extra { break }
     if @has_just_rested(clock, log[..at + 1]) { break }
-    if clock.counts.has(log[at]) { total += 1 }
+    if clock.counts.any(counted => includes(counted.name, log[at])) { total += 1 }
   }
 
   total
@@ -283,6 +299,7 @@ fn World.schedule(self) -> CommandResult {
       :spend(:drive) => @drive(edit log, step.length, label)
       :spend(doing) => @stay(edit log, doing, now + step.length, label)
       :off_until => @stay(edit log, :off, step.opens(), label)
+      :sleeper_until => @stay(edit log, :sleeper, step.opens(), label)
       :appointment_from | :appointment_at => @stay(edit log, :wait, step.opens(), label)
       :appointment_by => []
     }

@@ -123,7 +123,7 @@ fn carry_out(edit book: Logbook, step: Step) -> Stage {
   spans = match step.task {
     :spend(:drive, length) => drive_leg(edit book, length)
     :spend(activity, length) => stay_until(edit book, activity, start + length)
-    :off_until(end) => stay_until(edit book, :off, end)
+    :rest_until(activity, end) => stay_until(edit book, activity, end)
     :appointment(slot) => stay_until(edit book, :wait, slot.opens else start)
   }
 

@@ -131,17 +131,18 @@ test "a wait shortens the next rest only if the rest lists waiting" {
 }
 
 test "time off until a set time is skipped if that has passed" {
-  expect outline([stint], [:spend(:drive, hour), :off_until(100), :off_until(99)])
+  expect outline([stint], [:spend(:drive, hour), :rest_until(:off, 100), :rest_until(:off, 99)])
     == "drive 1:00, off 0:40"
 }
 
 type Few = Int where 1 <= it <= 7
-type Stay = work | wait | off
+type Stay = work | wait | off | sleeper
 
 table activity_of(stay: Stay) -> Activity {
-  :work => :work
-  :wait => :wait
-  :off  => :off
+  :work    => :work
+  :wait    => :wait
+  :off     => :off
+  :sleeper => :sleeper
 }
 
 // A clock, a history and a trip with no legs. Their lengths have no unit yet.
@@ -173,7 +174,7 @@ fn Sketch.figures(self, unit: Int) -> List<Int> {
   }
 
   opens = start + @opens * unit
-  var tasks: List<Task> = [:off_until(start + @off_until * unit), appointment(opens, opens)]
+  var tasks: List<Task> = [:rest_until(:off, start + @off_until * unit), appointment(opens, opens)]
   for (stay, length) in @stays { tasks.push(:spend(activity_of(stay), length * unit)) }
 
   var book = replay(Rules { clocks: [clock] }, changes, start)

@@ -4,7 +4,10 @@
 // driver's activity in each minute, oldest first. The rest of the program is proved against them.
 import ./minutes { Length }
 
-pub type Activity = drive | work | wait | off
+pub type Activity = drive | work | wait | off | sleeper
+
+// The two ways to be off duty.
+pub type TimeOff = Activity where it is :off | :sleeper
 
 // An unbroken stretch of at least `length` minutes, spent in any mix of `activities`.
 pub data Rest { name: Text, length: Length, activities: List<Activity> }

@@ -20,8 +20,8 @@ test "reads every part of the language" {
       reset by restart, break
     """
 
-  pause = Rest { name: "break", length: 30, activities: [:off, :wait, :work] }
-  restart = Rest { name: "restart", length: 2040, activities: [:off] }
+  pause = Rest { name: "break", length: 30, activities: [:off, :wait, :work, :sleeper] }
+  restart = Rest { name: "restart", length: 2040, activities: [:off, :sleeper] }
   stint = Clock { name: "stint", limit: 480, counts: [:drive], reset_by: [pause] }
   cycle = Clock {
     name: "cycle",
@@ -35,14 +35,24 @@ test "reads every part of the language" {
   expect parse("\u{feff}" + text.replace("\n", "\r\n")) == parse(text)
 }
 
+test "a list with off includes the sleeper, but not the other way round" {
+  (listed, meant) = each(
+    ("off", [Activity.off, :sleeper][..]),
+    ("sleeper, off", [Activity.sleeper, :off][..]),
+    ("sleeper, wait", [Activity.sleeper, :wait][..]),
+  )
+  rules = parse("rest a is 1h of {listed}\nclock b\nlimit 1h\ncounts {listed}")
+  expect rules.rests[0].activities == meant and rules.clocks[0].counts == meant
+}
+
 test mistake {
   "# nothing"             => "0: there are no clocks"
   "limit 8h"              => "1: expected `rest` or `clock`, but found `limit`"
   "rest"                  => "1: expected a name"
   "rest a 30m"            => "1: expected `is`, but found `30m`"
   "rest a is 30"          => "1: expected a length of time such as 45m, 10h30m or 8d, but found `30`"
-  "rest a is 1h of nap"   => "1: expected `drive`, `work`, `wait` or `off`, but found `nap`"
-  "rest a is 1h of off,"  => "1: expected `drive`, `work`, `wait` or `off`"
+  "rest a is 1h of nap"   => "1: expected `drive`, `work`, `wait`, `off` or `sleeper`, but found `nap`"
+  "rest a is 1h of off,"  => "1: expected `drive`, `work`, `wait`, `off` or `sleeper`"
   "rest a is 1h of drive" => "1: driving can't be part of a rest"
   "clock \"a\""           => "1: expected a name, but found `\"a\"`"
   "clock a\nlimit 1h"     => "1: clock `a` has no `counts` line"

@@ -102,7 +102,7 @@ pub spec fn does_its_step(stage: Stage) -> Bool {
     :spend(:drive, length) => driving_time(stage.spans) == length
       and every span in stage.spans { span.activity == :drive or not span.forced_by.is_empty() }
     :spend(activity, length) => is_only(stage.spans, activity, length)
-    :off_until(end) => is_only(stage.spans, :off, end - stage.start)
+    :rest_until(activity, end) => is_only(stage.spans, activity, end - stage.start)
     :appointment(slot) => is_only(stage.spans, :wait, (slot.opens else stage.start) - stage.start)
   }
 }

@@ -80,13 +80,16 @@ pub fn Line.length(edit self) -> Length {
 
 pub fn Line.activity(edit self) -> Activity {
   word = @word()
-  Activity.from_name(word) else fail @expected("`drive`, `work`, `wait` or `off`", word)
+  Activity.from_name(word) else fail @expected("`drive`, `work`, `wait`, `off` or `sleeper`", word)
 }
 
-// Reads one or more activities, with commas between them.
+// Reads one or more activities, with commas between them. A list with `off` includes the sleeper.
 pub fn Line.activities(edit self) -> List<Activity> {
+  claim if succeeds and result.has(:off) { result.has(:sleeper) }
+
   var activities: List<Activity> = [@activity()]
   while @scanner.eat_token(",") { activities.push(@activity()) }
+  if activities.has(:off) { activities.push_unique(:sleeper) }
   activities
 }
 

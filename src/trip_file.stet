@@ -1,6 +1,7 @@
 // Reads the dispatcher's trip script.
 import zone { Zone }
 import ./local_time { read_instant, read_zone }
+import ./rules { TimeOff }
 import ./source { Line, SourceError }
 import ./trip { Appointment, Step, Task, Trip }
 
@@ -35,13 +36,21 @@ fn read_task(edit line: Line, current: Zone?) -> Task {
     "drive" => :spend(:drive, line.length())
     "work" => :spend(:work, line.length())
     "wait" => :spend(:wait, line.length())
-    "off" => if line.accept("until") {
-      :off_until(read_instant(edit line, current))
-    } else {
-      :spend(:off, line.length())
-    }
+    "off" => read_time_off(:off, edit line, current)
+    "sleeper" => read_time_off(:sleeper, edit line, current)
     "appointment" => :appointment(read_appointment(edit line, current))
-    else => fail line.expected("`drive`, `work`, `wait`, `off`, `appointment` or `zone`", keyword)
+    else => fail line.expected(
+      "`drive`, `work`, `wait`, `off`, `sleeper`, `appointment` or `zone`",
+      keyword,
+    )
+  }
+}
+
+fn read_time_off(activity: TimeOff, edit line: Line, current: Zone?) -> Task {
+  if line.accept("until") {
+    :rest_until(activity, read_instant(edit line, current))
+  } else {
+    :spend(activity, line.length())
   }
 }
 

@@ -14,6 +14,8 @@ test "reads every kind of step" {
     wait 1h
     off 2h
     off until 1970-01-02 00:00 "Motel"
+    sleeper 7h
+    sleeper until 1970-01-03 00:00 "Rest area"
     appointment at 1970-01-01 02:00
     appointment by 1970-01-01 03:00
     zone America/Chicago
@@ -26,7 +28,9 @@ test "reads every kind of step" {
     Step { task: :spend(:drive, 630) },
     Step { task: :spend(:wait, 60) },
     Step { task: :spend(:off, 120) },
-    Step { task: :off_until(1440), label: "Motel" },
+    Step { task: :rest_until(:off, 1440), label: "Motel" },
+    Step { task: :spend(:sleeper, 420) },
+    Step { task: :rest_until(:sleeper, 2880), label: "Rest area" },
     Step { task: :appointment(Appointment { opens: 120, closes: 120 }) },
     Step { task: :appointment(Appointment { opens: none, closes: 180 }) },
     Step { task: :appointment(Appointment { opens: 600, closes: 660 }) },
