@@ -124,6 +124,10 @@ The schedule is shown in the zone of `start`. Any step may end with a label in q
 | `appointment at TIME` | The same, with one time for both. |
 | `appointment by TIME` | A deadline, with no waiting. |
 
+Inserted rests are `off`, unless the trip begins `start TIME with sleeper`, which makes them all
+`sleeper`. Written steps keep their own activity. An `appointment at` or `appointment from` may add
+`resting`, before any label. Its wait is then `off` or `sleeper`, as inserted rests are.
+
 ## What's proved and what's tested
 
 These are proved of every plan, for the rules, history and steps as they were read:

@@ -48,7 +48,6 @@ fn run(options: Options) -> Bool {
   claim if succeeds {
     any report.format(before, gap, stages, home) returned text {
       io.printed() == text.bytes
-        and is_planned(stages, before.log, before.began, before.rules.clocks)
         and result == keeps_appointments(stages)
         and (any rules_file.parse(_) returned rules { before.rules == rules })
         and (any history_file.parse(_, _) returned changes {
@@ -59,6 +58,7 @@ fn run(options: Options) -> Bool {
           before.now() == trip.start
             and identical(home, trip.zone)
             and stages.map(stage => stage.step) == trip.steps
+            and is_planned(stages, before.log, before.began, before.rules.clocks, trip.time_off)
         }
     }
   }
@@ -78,7 +78,7 @@ fn run(options: Options) -> Bool {
 
   before = history.replay(rules, changes, trip.start)
   var book = copy before
-  stages = planner.plan(edit book, trip.steps) catch e {
+  stages = planner.plan(edit book, trip.steps, trip.time_off) catch e {
     fail Failure.impossible_trip(match e {
       :stuck(clock, at) => "clock `{clock}` stops the driver at {format_instant(at, trip.zone)}, and no time off clears it"
       :past_calendar => "the trip runs past the end of the calendar"

@@ -43,7 +43,7 @@ type Kind =
   | appointment_at
   | appointment_by
 
-data ModelStep { kind: Kind, length: Few, tens: Few, place: Place, label: Label }
+data ModelStep { kind: Kind, length: Few, tens: Few, is_resting: Bool, place: Place, label: Label }
 
 fn ModelStep.opens(self) -> Int { 10 * @tens }
 
@@ -62,7 +62,12 @@ data World {
   clocks: Clocks,
   past: Past,
   confirmation: (Doing, Place)?,  // A last line for the history, at the trip's start.
+  has_sleeper: Bool,
   steps: Steps,
+}
+
+fn World.time_off(self) -> Doing {
+  if @has_sleeper { :sleeper } else { :off }
 }
 
 type Impossible { why: Text }
@@ -142,7 +147,8 @@ fn World.history_line(self, minute: Int, doing: Doing, wanted: Place) -> Text {
 }
 
 fn World.trip_text(self) -> Text {
-  var text = "zone {@home.zone}\nstart {@stamp(@home, @history().size)}\n", place = @home
+  var text = "zone {@home.zone}\nstart {@stamp(@home, @history().size)}", place = @home
+  text += if @has_sleeper { " with sleeper\n" } else { "\n" }
   for step in @steps {
     next = @place_for(step.place, [step.opens(), step.closes()])
     if next != place { text += "zone {next.zone}\n" }
@@ -159,6 +165,7 @@ fn World.trip_text(self) -> Text {
       :appointment_by => "appointment by {opens}"
     }
 
+    if step.is_resting and step.kind is :appointment_from | :appointment_at { text += " resting" }
     text += if step.label == :unlabeled { "\n" } else { " \"{step.label.words}\"\n" }
   }
 
@@ -239,7 +246,7 @@ fn World.drive(self, edit log: List<Doing>, length: Int, label: Str) -> List<Tex
           }
         }
 
-        log.push(:off)
+        log.push(@time_off())
       }
 
       rows.push(@row(log, start, "rest forced by {causes.join(", ")}"))
@@ -300,7 +307,8 @@ fn World.schedule(self) -> CommandResult {
       :spend(doing) => @stay(edit log, doing, now + step.length, label)
       :off_until => @stay(edit log, :off, step.opens(), label)
       :sleeper_until => @stay(edit log, :sleeper, step.opens(), label)
-      :appointment_from | :appointment_at => @stay(edit log, :wait, step.opens(), label)
+      :appointment_from | :appointment_at =>
+        @stay(edit log, if step.is_resting { @time_off() } else { :wait }, step.opens(), label)
       :appointment_by => []
     }
 

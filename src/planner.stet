@@ -5,7 +5,7 @@ import ./journey {
 }
 import ./logbook { Logbook }
 import ./minutes { Instant, Length, last_instant }
-import ./rules { Activity, forbids_driving }
+import ./rules { Activity, TimeOff, forbids_driving }
 import ./schedule {
   Span, Stage, after_spans, after_stages, does_its_step, driving_time, extended, is_only,
   is_planned, may_all_follow, may_follow,
@@ -17,10 +17,11 @@ pub type PlanError =
   | past_calendar
 
 // Returns a stage for each step, starting where the logbook ends, and adds the trip to the logbook.
-pub fn plan(edit book: Logbook, steps: [Step]) -> List<Stage> {
+// Inserted rests, and the waits of resting appointments, are spent as `time_off`.
+pub fn plan(edit book: Logbook, steps: [Step], time_off: TimeOff) -> List<Stage> {
   claim if succeeds { result.map(stage => stage.step) == steps }
   claim if succeeds {
-    is_planned(result, old book.log, old book.began, old book.rules.clocks)
+    is_planned(result, old book.log, old book.began, old book.rules.clocks, time_off)
   }
 
   claim if succeeds {
@@ -28,20 +29,26 @@ pub fn plan(edit book: Logbook, steps: [Step]) -> List<Stage> {
   }
 
   // A trip is refused exactly when it wouldn't be over by the end of the calendar.
-  claim succeeds == fits_calendar(after_doing(old book, steps), book.began)
-  claim if succeeds { book.log == after_doing(old book, steps) }
+  claim succeeds == fits_calendar(after_doing(old book, steps, time_off), book.began)
+  claim if succeeds { book.log == after_doing(old book, steps, time_off) }
 
   // The driver has done all that they could until `at`, and still has driving to do then.
   claim if fails :stuck(name, at) {
-    is_stuck(book, name, at) and any done, step in steps {
-      is_mid_leg(book.log, after_doing(old book, steps[..done]), step.task, book.rules.clocks)
+    is_stuck(book, name, at, time_off) and any done, step in steps {
+      is_mid_leg(
+        book.log,
+        after_doing(old book, steps[..done], time_off),
+        step.task,
+        book.rules.clocks,
+        time_off,
+      )
     }
   }
 
   claim if fails :past_calendar {
     any done, step in steps {
-      start = after_doing(old book, steps[..done])
-      is_out_of_time(book.log, start, step.task, book.began, book.rules.clocks)
+      start = after_doing(old book, steps[..done], time_off)
+      is_out_of_time(book.log, start, step.task, book.began, book.rules.clocks, time_off)
     }
   }
 
@@ -50,8 +57,15 @@ pub fn plan(edit book: Logbook, steps: [Step]) -> List<Stage> {
 
   var stages = List<Stage>()
   for done, step in steps {
-    proof journey.earlier_steps_fit(old book.log, steps, done + 1, book.began, book.rules.clocks)
-    stages.push(carry_out(edit book, step))
+    proof journey.earlier_steps_fit(
+      old book.log,
+      steps,
+      done + 1,
+      book.began,
+      book.rules.clocks,
+      time_off,
+    )
+    stages.push(carry_out(edit book, step, time_off))
   }
 
   stages
@@ -62,69 +76,73 @@ spec fn continues(book: Logbook, earlier: Logbook, log: [Activity]) -> Bool {
   book.rules == earlier.rules and book.began == earlier.began and book.log == log
 }
 
-spec fn adds_span(book: Logbook, earlier: Logbook, span: Span) -> Bool {
+spec fn adds_span(book: Logbook, earlier: Logbook, span: Span, time_off: TimeOff) -> Bool {
   continues(book, earlier, extended(earlier.log, span.activity, span.length))
-    and may_follow(span, earlier.log, earlier.began, earlier.rules.clocks)
+    and may_follow(span, earlier.log, earlier.began, earlier.rules.clocks, time_off)
 }
 
-spec fn adds_spans(book: Logbook, earlier: Logbook, spans: [Span]) -> Bool {
+spec fn adds_spans(book: Logbook, earlier: Logbook, spans: [Span], time_off: TimeOff) -> Bool {
   continues(book, earlier, after_spans(earlier.log, spans))
-    and may_all_follow(spans, earlier.log, earlier.began, earlier.rules.clocks)
+    and may_all_follow(spans, earlier.log, earlier.began, earlier.rules.clocks, time_off)
 }
 
 // Whether `book` goes on from `earlier` as a leg should, with this many minutes of driving.
-spec fn drives_on(book: Logbook, earlier: Logbook, driven: Int) -> Bool {
-  is_under_way(book.log, earlier.log, earlier.rules.clocks)
+spec fn drives_on(book: Logbook, earlier: Logbook, driven: Int, time_off: TimeOff) -> Bool {
+  is_under_way(book.log, earlier.log, earlier.rules.clocks, time_off)
     and driven_since(book.log, earlier.log) == driven
 }
 
 // What the log will be once the driver has done these steps.
-spec fn after_doing(book: Logbook, steps: [Step]) -> [Activity] {
-  after_steps(book.log, steps, book.began, book.rules.clocks)
+spec fn after_doing(book: Logbook, steps: [Step], time_off: TimeOff) -> [Activity] {
+  after_steps(book.log, steps, book.began, book.rules.clocks, time_off)
 }
 
 // What the log will be once the driver has done this much more driving.
-spec fn after_driving(book: Logbook, length: Int) -> [Activity] {
-  after_leg(book.log, length, book.began, book.rules.clocks)
+spec fn after_driving(book: Logbook, length: Int, time_off: TimeOff) -> [Activity] {
+  after_leg(book.log, length, book.began, book.rules.clocks, time_off)
 }
 
-spec fn has_time_for(book: Logbook, driving: Int) -> Bool {
-  fits_calendar(after_driving(book, driving), book.began)
+spec fn has_time_for(book: Logbook, driving: Int, time_off: TimeOff) -> Bool {
+  fits_calendar(after_driving(book, driving, time_off), book.began)
 }
 
 // Whether the log ends at `at`, with the named clock full, and no time off able to clear it.
-spec fn is_stuck(book: Logbook, name: Str, at: Int) -> Bool {
+spec fn is_stuck(book: Logbook, name: Str, at: Int, time_off: TimeOff) -> Bool {
   at == book.now() and any clock in book.rules.clocks {
-    clock.name == name and forbids_driving(book.log, clock) and not clock.is_cleared_by_time_off()
+    clock.name == name and forbids_driving(book.log, clock) and not clock.is_cleared_by(time_off)
   }
 }
 
-fn carry_out(edit book: Logbook, step: Step) -> Stage {
-  claim succeeds
-    == fits_calendar(after_task(old book.log, step.task, book.began, book.rules.clocks), book.began)
+fn carry_out(edit book: Logbook, step: Step, time_off: TimeOff) -> Stage {
+  claim succeeds == fits_calendar(
+    after_task(old book.log, step.task, book.began, book.rules.clocks, time_off),
+    book.began,
+  )
   claim if fails :past_calendar {
-    is_out_of_time(book.log, old book.log, step.task, book.began, book.rules.clocks)
+    is_out_of_time(book.log, old book.log, step.task, book.began, book.rules.clocks, time_off)
   }
 
   claim if fails :stuck(name, at) {
-    is_stuck(book, name, at) and is_mid_leg(book.log, old book.log, step.task, book.rules.clocks)
+    is_stuck(book, name, at, time_off)
+      and is_mid_leg(book.log, old book.log, step.task, book.rules.clocks, time_off)
   }
 
   claim if succeeds { result.step == step and result.start == old book.now() }
   claim if succeeds {
-    does_its_step(result) and adds_spans(book, old book, result.spans)
+    does_its_step(result, time_off) and adds_spans(book, old book, result.spans, time_off)
   }
 
   claim if succeeds {
-    book.log == after_task(old book.log, step.task, book.began, book.rules.clocks)
+    book.log == after_task(old book.log, step.task, book.began, book.rules.clocks, time_off)
   }
 
   start = book.now()
   spans = match step.task {
-    :spend(:drive, length) => drive_leg(edit book, length)
+    :spend(:drive, length) => drive_leg(edit book, length, time_off)
     :spend(activity, length) => stay_until(edit book, activity, start + length)
     :rest_until(activity, end) => stay_until(edit book, activity, end)
-    :appointment(slot) => stay_until(edit book, :wait, slot.opens else start)
+    :appointment(slot) =>
+      stay_until(edit book, if slot.is_resting { time_off } else { :wait }, slot.opens else start)
   }
 
   Stage { step, start, spans }
@@ -132,7 +150,10 @@ fn carry_out(edit book: Logbook, step: Step) -> Stage {
 
 fn stay_until(edit book: Logbook, activity: Activity, end: Int) -> List<Span> {
   require activity != :drive
-  claim if succeeds { adds_spans(book, old book, result) }
+  claim if succeeds {
+    every time_off: TimeOff { adds_spans(book, old book, result, time_off) }
+  }
+
   claim if succeeds { is_only(result, activity, end - old book.now()) }
 
   start = book.now()
@@ -143,44 +164,49 @@ fn stay_until(edit book: Logbook, activity: Activity, end: Int) -> List<Span> {
   [Span { activity, start, length: end - start, forced_by: [], readings: book.readings() }]
 }
 
-fn drive_leg(edit book: Logbook, length: Length) -> List<Span> {
-  claim is_under_way(book.log, old book.log, book.rules.clocks)
-  claim succeeds == has_time_for(old book, length)
+fn drive_leg(edit book: Logbook, length: Length, time_off: TimeOff) -> List<Span> {
+  claim is_under_way(book.log, old book.log, book.rules.clocks, time_off)
+  claim succeeds == has_time_for(old book, length, time_off)
   claim if fails :past_calendar {
     book.now() + length - driven_since(book.log, old book.log) > last_instant
   }
 
   claim if fails { driven_since(book.log, old book.log) < length }
-  claim if fails :stuck(name, at) { is_stuck(book, name, at) }
+  claim if fails :stuck(name, at) { is_stuck(book, name, at, time_off) }
   claim if succeeds {
-    adds_spans(book, old book, result) and driving_time(result) == length
+    adds_spans(book, old book, result, time_off) and driving_time(result) == length
   }
 
   claim if succeeds {
     every span in result { span.activity == :drive or not span.forced_by.is_empty() }
   }
 
-  claim if succeeds { book.log == after_driving(old book, length) }
+  claim if succeeds { book.log == after_driving(old book, length, time_off) }
 
   var spans = List<Span>(), left: Int = length
   while left > 0 {
     invariant left >= 0 and driving_time(spans) + left == length
 
     // The leg has gone as it should so far, which is what the claims about giving up need.
-    invariant drives_on(book, old book, length - left)
-    invariant after_driving(book, left) == after_driving(old book, length)
+    invariant drives_on(book, old book, length - left, time_off)
+    invariant after_driving(book, left, time_off) == after_driving(old book, length, time_off)
     decreases last_instant - book.now()
 
     if book.now() + left > last_instant { fail PlanError.past_calendar }
     prove every log: List<Activity> {
-      if is_under_way(log, book.log, book.rules.clocks) {
-        is_under_way(log, old book.log, book.rules.clocks)
+      if is_under_way(log, book.log, book.rules.clocks, time_off) {
+        is_under_way(log, old book.log, book.rules.clocks, time_off)
       }
     } by {
-      journey.stays_under_way(log, book.log, old book.log, book.rules.clocks)
+      journey.stays_under_way(log, book.log, old book.log, book.rules.clocks, time_off)
     }
 
-    span = if may_drive(book) { drive_piece(edit book, left) } else { take_rest(edit book) }
+    span = if may_drive(book) {
+      drive_piece(edit book, left, time_off)
+    } else {
+      take_rest(edit book, time_off)
+    }
+
     if span.activity == :drive { left -= span.length }
     spans.push(span)
   }
@@ -199,16 +225,20 @@ fn may_drive(book: Logbook) -> Bool {
 }
 
 // Drives for `most` minutes, or until a clock forbids it.
-fn drive_piece(edit book: Logbook, most: Length) -> Span {
+fn drive_piece(edit book: Logbook, most: Length, time_off: TimeOff) -> Span {
   require may_drive(book), book.now() + most <= last_instant
-  claim adds_span(book, old book, result) and result.activity == :drive and result.length <= most
-  claim drives_on(book, old book, result.length)
-  claim after_driving(book, most - result.length) == after_driving(old book, most)
+  claim adds_span(book, old book, result, time_off)
+    and result.activity == :drive
+    and result.length <= most
+  claim drives_on(book, old book, result.length, time_off)
+  claim after_driving(book, most - result.length, time_off)
+    == after_driving(old book, most, time_off)
 
   start = book.now()
   var length = 0
   while length < most and may_drive(book) {
-    invariant after_driving(book, most - length) == after_driving(old book, most)
+    invariant after_driving(book, most - length, time_off)
+      == after_driving(old book, most, time_off)
 
     book.record(:drive, 1)
     length += 1
@@ -219,28 +249,30 @@ fn drive_piece(edit book: Logbook, most: Length) -> Span {
 
 // Rests until the clocks that forbid driving now no longer do. A clock that counts time off may
 // fill up meanwhile. It then forces a span of its own, so the schedule shows what each clock costs.
-fn take_rest(edit book: Logbook) -> Span {
+fn take_rest(edit book: Logbook, time_off: TimeOff) -> Span {
   require not may_drive(book)
-  claim drives_on(book, old book, 0)
+  claim drives_on(book, old book, 0, time_off)
   claim if fails {
-    every left: Length { not has_time_for(book, left) }
+    every left: Length { not has_time_for(book, left, time_off) }
   }
 
   claim if fails :past_calendar { book.now() == last_instant }
-  claim if fails :stuck(name, at) { is_stuck(book, name, at) }
+  claim if fails :stuck(name, at) { is_stuck(book, name, at, time_off) }
   claim if succeeds {
-    adds_span(book, old book, result) and not result.forced_by.is_empty()
+    adds_span(book, old book, result, time_off) and not result.forced_by.is_empty()
   }
 
-  claim every left: Length { after_driving(book, left) == after_driving(old book, left) }
+  claim every left: Length {
+    after_driving(book, left, time_off) == after_driving(old book, left, time_off)
+  }
 
   start = book.now()
   forced_by = stopping_clocks(book)
   for index in forced_by {
     clock = book.rules.clocks[index]
-    if not clock.is_cleared_by_time_off() {
-      prove every left: Length { not has_time_for(book, left) } by {
-        journey.a_stuck_leg_overruns(book.log, left, book.began, book.rules.clocks, clock)
+    if not clock.is_cleared_by(time_off) {
+      prove every left: Length { not has_time_for(book, left, time_off) } by {
+        journey.a_stuck_leg_overruns(book.log, left, book.began, book.rules.clocks, clock, time_off)
       }
 
       fail PlanError.stuck(clock.name, start)
@@ -249,16 +281,19 @@ fn take_rest(edit book: Logbook) -> Span {
 
   var length = 0
   while forced_by.any(index => book.is_stopped_by(index)) {
-    invariant drives_on(book, old book, 0)
-    invariant every left: Length { after_driving(book, left) == after_driving(old book, left) }
+    invariant drives_on(book, old book, 0, time_off)
+    invariant every left: Length {
+      after_driving(book, left, time_off) == after_driving(old book, left, time_off)
+    }
+
     decreases last_instant - book.now()
 
     if book.now() == last_instant { fail PlanError.past_calendar }
-    book.record(:off, 1)
+    book.record(time_off, 1)
     length += 1
   }
 
-  Span { activity: :off, start, length, forced_by, readings: book.readings() }
+  Span { activity: time_off, start, length, forced_by, readings: book.readings() }
 }
 
 // The indexes of the clocks that forbid driving in the next minute.

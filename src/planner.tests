@@ -17,15 +17,20 @@ const shift = Clock {
   reset_by: [sleep],
 }
 
-fn stages_of(clocks: [Clock], tasks: [Task], start: Instant = 0) -> List<Stage> {
+fn stages_of(
+  clocks: [Clock],
+  tasks: [Task],
+  start: Instant = 0,
+  time_off: TimeOff = :off,
+) -> List<Stage> {
   var book = Logbook(Rules { clocks }, start)
-  plan(edit book, tasks.map(task => Step { task }))
+  plan(edit book, tasks.map(task => Step { task }), time_off)
 }
 
 // Each span's activity, its length and the clocks that forced it.
-fn outline(clocks: [Clock], tasks: [Task]) -> Text {
+fn outline(clocks: [Clock], tasks: [Task], time_off: TimeOff = :off) -> Text {
   var rows = List<Text>()
-  for span in stages_of(clocks, tasks).flat_map(stage => stage.spans) {
+  for span in stages_of(clocks, tasks, time_off: time_off).flat_map(stage => stage.spans) {
     causes = span.forced_by.map(index => " {clocks[index].name}").join("")
     rows.push("{span.activity.name} {format_length(span.length)}{causes}")
   }
@@ -135,6 +140,33 @@ test "time off until a set time is skipped if that has passed" {
     == "drive 1:00, off 0:40"
 }
 
+test "a resting appointment is spent as inserted rests are, and written steps as they say" {
+  either = Clock { ..daily, reset_by: [Rest { ..sleep, activities: [:off, :sleeper] }] }
+  dock = Task.appointment(Appointment { opens: 12 * hour, closes: 12 * hour, is_resting: true })
+  tasks = [
+    Task.spend(:drive, 11 * hour),
+    dock,
+    :spend(:off, 1),
+    :spend(:sleeper, 2),
+    :spend(:drive, 1),
+  ]
+  time_off = each(Activity.off, :sleeper)
+  expect outline([either], tasks, time_off)
+    == "drive 11:00, {time_off.name} 1:00, off 0:01, sleeper 0:02, "
+      + "{time_off.name} 8:57 daily, drive 0:01"
+}
+
+test "whether a rest clears a clock can depend on the sleeper" {
+  leg = Task.spend(:drive, 12 * hour)
+  berth = Clock { ..daily, reset_by: [Rest { ..sleep, activities: [:sleeper] }] }
+  expect outline([berth], [leg], :sleeper) == "drive 11:00, sleeper 10:00 daily, drive 1:00"
+  expect outline([berth], [leg], :off) fails :stuck("daily", 660)
+
+  cab = Clock { name: "cab", limit: 11 * hour, counts: [:drive, :sleeper], window: 24 * hour }
+  expect outline([cab], [leg], :off) == "drive 11:00, off 13:00 cab, drive 1:00"
+  expect outline([cab], [leg], :sleeper) fails :stuck("cab", 660)
+}
+
 type Few = Int where 1 <= it <= 7
 type Stay = work | wait | off | sleeper
 
@@ -179,7 +211,7 @@ fn Sketch.figures(self, unit: Int) -> List<Int> {
 
   var book = replay(Rules { clocks: [clock] }, changes, start)
   var figures: List<Int> = [book.readings()[0]]
-  for stage in plan(edit book, tasks.map(task => Step { task })) {
+  for stage in plan(edit book, tasks.map(task => Step { task }), :off) {
     for span in stage.spans { figures += [span.length, span.readings[0]] }
   }
 

@@ -6,12 +6,15 @@ import ./history { Gap }
 import ./local_time { format_instant }
 import ./logbook { Logbook }
 import ./minutes { Instant, format_length }
-import ./rules { Clock, settles }
+import ./rules { Clock, TimeOff, settles }
 import ./schedule { Span, Stage, is_planned }
 
 // `before` is the driver's logbook as the trip starts.
 pub fn format(before: Logbook, gap: Gap?, stages: [Stage], home: Zone) -> Text {
-  proved require is_planned(stages, before.log, before.began, before.rules.clocks)
+  proved require any time_off: TimeOff {
+    is_planned(stages, before.log, before.began, before.rules.clocks, time_off)
+  }
+
   claim every clock in before.rules.clocks {
     settles(before.log, clock) or result.contains(clock_warning(clock, before.began, home))
   }
@@ -28,7 +31,9 @@ pub fn format(before: Logbook, gap: Gap?, stages: [Stage], home: Zone) -> Text {
 }
 
 fn schedule_table(before: Logbook, stages: [Stage], home: Zone) -> Text {
-  proved require is_planned(stages, before.log, before.began, before.rules.clocks)
+  proved require any time_off: TimeOff {
+    is_planned(stages, before.log, before.began, before.rules.clocks, time_off)
+  }
 
   clocks = before.rules.clocks
   var rows: List<List<Text>> = [

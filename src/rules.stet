@@ -23,10 +23,10 @@ pub data Clock {
 
 pub data Rules { rests: List<Rest> = [], clocks: List<Clock> = [] }
 
-// Whether enough time off duty is sure to empty the clock.
-pub fn Clock.is_cleared_by_time_off(self) -> Bool {
-  @reset_by.any(rest => rest.activities.has(:off))
-    or (@window is not none and not @counts.has(:off))
+// Whether enough of this kind of time off is sure to empty the clock.
+pub fn Clock.is_cleared_by(self, time_off: TimeOff) -> Bool {
+  @reset_by.any(rest => rest.activities.has(time_off))
+    or (@window is not none and not @counts.has(time_off))
 }
 
 // Whether the log ends with the whole of this rest.

@@ -1,7 +1,8 @@
 // The harms that must never happen, worded as an auditor of the finished log would word them. They
 // don't mention readings, gauges or spans, so they would catch a mistake in how those are defined.
 import ./rules {
-  Activity, Clock, ends_with_reset, first_covered, forbids_driving, last_reset, reading, settles,
+  Activity, Clock, TimeOff, ends_with_reset, first_covered, forbids_driving, last_reset, reading,
+  settles,
 }
 import ./schedule {
   Span, Stage, after_spans, after_stages, extended, is_legal_drive, is_planned, may_all_follow,
@@ -19,8 +20,9 @@ pub proof fn no_stretch_is_over_a_limit(
   clock: Clock,
   from: Int,
   to: Int,
+  time_off: TimeOff,
 ) {
-  require is_planned(stages, history, began, clocks), clocks.has(clock)
+  require is_planned(stages, history, began, clocks, time_off), clocks.has(clock)
   require 0 <= from < to, history.size < to <= after_stages(history, stages).size
   require after_stages(history, stages)[to - 1] == :drive
   require if clock.window is some(window) { to - from <= window }
@@ -32,7 +34,7 @@ pub proof fn no_stretch_is_over_a_limit(
     <= clock.limit
 
   log = after_stages(history, stages)[..to]
-  stages_are_legal(stages, history, began, clocks)
+  stages_are_legal(stages, history, began, clocks, time_off)
   last_reset_is_a_reset(log, clock)
   prove reading(log, clock) <= clock.limit
 
@@ -72,39 +74,45 @@ pub proof fn nothing_starts_early(
   stages: [Stage],
   at: Int,
   later: Int,
+  time_off: TimeOff,
 ) {
-  require is_planned(stages, history, began, clocks), 0 <= at < later < stages.size
+  require is_planned(stages, history, began, clocks, time_off), 0 <= at < later < stages.size
   claim if stages[at].step.task is :appointment(slot) and slot.opens is some(opens) {
     stages[later].start >= opens
   }
 
   if later > at + 1 {
-    nothing_starts_early(history, began, clocks, stages, at, later - 1)
+    nothing_starts_early(history, began, clocks, stages, at, later - 1, time_off)
   }
 }
 
 // When the planner gives up on a clock, no amount of time off would have let the driver go on.
-pub proof fn time_off_would_not_help(log: [Activity], clock: Clock, length: Int) {
-  require forbids_driving(log, clock), not clock.is_cleared_by_time_off()
-  claim forbids_driving(extended(log, :off, length), clock)
+pub proof fn time_off_would_not_help(
+  log: [Activity],
+  clock: Clock,
+  length: Int,
+  time_off: TimeOff,
+) {
+  require forbids_driving(log, clock), not clock.is_cleared_by(time_off)
+  claim forbids_driving(extended(log, time_off, length), clock)
 
   if length > 0 {
-    time_off_would_not_help(log, clock, length - 1)
-    a_minute_off_would_not_help(extended(log, :off, length - 1), clock)
+    time_off_would_not_help(log, clock, length - 1, time_off)
+    a_minute_off_would_not_help(extended(log, time_off, length - 1), clock, time_off)
   }
 }
 
 // When the planner makes the driver rest for a clock, that frees them to drive, at the latest when
 // they've been off for as long as its window and each of its rests.
-pub proof fn time_off_would_help(log: [Activity], clock: Clock, length: Int) {
-  require clock.is_cleared_by_time_off()
+pub proof fn time_off_would_help(log: [Activity], clock: Clock, length: Int, time_off: TimeOff) {
+  require clock.is_cleared_by(time_off)
   require every rest in clock.reset_by { rest.length <= length }
   require if clock.window is some(window) { window <= length }
-  claim not forbids_driving(extended(log, :off, length), clock)
+  claim not forbids_driving(extended(log, time_off, length), clock)
 
-  rested = extended(log, :off, length)
-  ends_with_its_extension(log, :off, length)
-  if clock.reset_by.first_where(rest => rest.activities.has(:off)) is some(rest) {
+  rested = extended(log, time_off, length)
+  ends_with_its_extension(log, time_off, length)
+  if clock.reset_by.first_where(rest => rest.activities.has(time_off)) is some(rest) {
     prove ends_with_reset(rested, clock)
   }
 }
@@ -164,13 +172,13 @@ proof fn driving_first_adds_no_reset(log: [Activity], clock: Clock) {
   if log.size > 0 { driving_first_adds_no_reset(log[..log.size - 1], clock) }
 }
 
-proof fn a_minute_off_would_not_help(log: [Activity], clock: Clock) {
-  require not clock.is_cleared_by_time_off()
-  claim reading(log + [Activity.off] + [Activity.drive], clock)
+proof fn a_minute_off_would_not_help(log: [Activity], clock: Clock, time_off: TimeOff) {
+  require not clock.is_cleared_by(time_off)
+  claim reading(log + [time_off] + [Activity.drive], clock)
     >= reading(log + [Activity.drive], clock)
 
   sooner = log + [Activity.drive]
-  rested = log + [Activity.off]
+  rested = log + [time_off]
   later = rested + [Activity.drive]
 
   // The minute off resets nothing. If it pushes a minute out of the window, it's counted instead.
@@ -178,7 +186,7 @@ proof fn a_minute_off_would_not_help(log: [Activity], clock: Clock) {
   from = first_covered(sooner, clock)
   prove sooner[from..] == log[from..] + [Activity.drive]
   prove first_covered(later, clock) == from
-    or (first_covered(later, clock) == from + 1 and clock.counts.has(:off))
+    or (first_covered(later, clock) == from + 1 and clock.counts.has(time_off))
 }
 
 proof fn last_reset_is_a_reset(log: [Activity], clock: Clock) {
@@ -196,24 +204,44 @@ spec fn is_legal_from(first: Int, log: [Activity], clocks: [Clock]) -> Bool {
   }
 }
 
-proof fn stages_are_legal(stages: [Stage], history: [Activity], began: Int, clocks: [Clock]) {
-  require is_planned(stages, history, began, clocks)
+proof fn stages_are_legal(
+  stages: [Stage],
+  history: [Activity],
+  began: Int,
+  clocks: [Clock],
+  time_off: TimeOff,
+) {
+  require is_planned(stages, history, began, clocks, time_off)
   claim is_legal_from(history.size, after_stages(history, stages), clocks)
 
   if stages.last() is some(last) {
     earlier = stages[..stages.size - 1]
-    stages_are_legal(earlier, history, began, clocks)
-    spans_stay_legal(history.size, last.spans, after_stages(history, earlier), began, clocks)
+    stages_are_legal(earlier, history, began, clocks, time_off)
+    spans_stay_legal(
+      history.size,
+      last.spans,
+      after_stages(history, earlier),
+      began,
+      clocks,
+      time_off,
+    )
   }
 }
 
-proof fn spans_stay_legal(first: Int, spans: [Span], log: [Activity], began: Int, clocks: [Clock]) {
-  require is_legal_from(first, log, clocks), may_all_follow(spans, log, began, clocks)
+proof fn spans_stay_legal(
+  first: Int,
+  spans: [Span],
+  log: [Activity],
+  began: Int,
+  clocks: [Clock],
+  time_off: TimeOff,
+) {
+  require is_legal_from(first, log, clocks), may_all_follow(spans, log, began, clocks, time_off)
   claim is_legal_from(first, after_spans(log, spans), clocks)
 
   if spans.last() is some(last) {
     earlier = spans[..spans.size - 1]
-    spans_stay_legal(first, earlier, log, began, clocks)
+    spans_stay_legal(first, earlier, log, began, clocks, time_off)
     minutes_stay_legal(first, after_spans(log, earlier), last.activity, last.length, clocks)
   }
 }

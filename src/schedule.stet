@@ -1,7 +1,7 @@
 // A planned trip, and what it takes for a plan to be right. The planner is proved to meet the spec
 // functions here.
 import ./minutes { Instant, Length, last_instant }
-import ./rules { Activity, Clock, forbids_driving, reading }
+import ./rules { Activity, Clock, TimeOff, forbids_driving, reading }
 import ./trip { Appointment, Step }
 
 // One activity without a pause, which is one row of the schedule.
@@ -60,50 +60,75 @@ pub spec fn is_needed_rest(
   forced_by: [Int],
   log: [Activity],
   clocks: [Clock],
+  time_off: TimeOff,
 ) -> Bool {
   (every index in forced_by { 0 <= index < clocks.size })
     and (every index, clock in clocks { forced_by.has(index) == forbids_driving(log, clock) })
     and every rested in 0..length {
-      any index in forced_by { forbids_driving(extended(log, :off, rested), clocks[index]) }
+      any index in forced_by {
+        forbids_driving(extended(log, time_off, rested), clocks[index])
+      }
     }
 }
 
 // Whether a span may come next, in a log whose first minute is at `began`.
-pub spec fn may_follow(span: Span, log: [Activity], began: Int, clocks: [Clock]) -> Bool {
+pub spec fn may_follow(
+  span: Span,
+  log: [Activity],
+  began: Int,
+  clocks: [Clock],
+  time_off: TimeOff,
+) -> Bool {
   span.start == began + log.size
     and (span.activity != :drive or is_legal_drive(span.length, log, clocks))
     and (span.forced_by.is_empty()
-      or (span.activity == :off and is_needed_rest(span.length, span.forced_by, log, clocks)))
+      or (span.activity == time_off
+        and is_needed_rest(span.length, span.forced_by, log, clocks, time_off)))
     and span.readings.size == clocks.size
     and every index, clock in clocks {
       span.readings[index] == reading(extended(log, span.activity, span.length), clock)
     }
 }
 
-pub spec fn may_all_follow(spans: [Span], log: [Activity], began: Int, clocks: [Clock]) -> Bool {
+pub spec fn may_all_follow(
+  spans: [Span],
+  log: [Activity],
+  began: Int,
+  clocks: [Clock],
+  time_off: TimeOff,
+) -> Bool {
   every at, span in spans {
-    may_follow(span, after_spans(log, spans[..at]), began, clocks)
+    may_follow(span, after_spans(log, spans[..at]), began, clocks, time_off)
   }
 }
 
 // Each stage starts as the one before it ends, does its step, and has only spans that may follow.
-pub spec fn is_planned(stages: [Stage], history: [Activity], began: Int, clocks: [Clock]) -> Bool {
+pub spec fn is_planned(
+  stages: [Stage],
+  history: [Activity],
+  began: Int,
+  clocks: [Clock],
+  time_off: TimeOff,
+) -> Bool {
   every at, stage in stages {
     log = after_stages(history, stages[..at])
     stage.start == began + log.size
-      and does_its_step(stage)
-      and may_all_follow(stage.spans, log, began, clocks)
+      and does_its_step(stage, time_off)
+      and may_all_follow(stage.spans, log, began, clocks, time_off)
   }
 }
 
 // The stage does what its step asks, and adds nothing but the forced rests in a leg.
-pub spec fn does_its_step(stage: Stage) -> Bool {
+pub spec fn does_its_step(stage: Stage, time_off: TimeOff) -> Bool {
   match stage.step.task {
     :spend(:drive, length) => driving_time(stage.spans) == length
       and every span in stage.spans { span.activity == :drive or not span.forced_by.is_empty() }
     :spend(activity, length) => is_only(stage.spans, activity, length)
     :rest_until(activity, end) => is_only(stage.spans, activity, end - stage.start)
-    :appointment(slot) => is_only(stage.spans, :wait, (slot.opens else stage.start) - stage.start)
+    :appointment(slot) => {
+      length = (slot.opens else stage.start) - stage.start
+      is_only(stage.spans, if slot.is_resting { time_off } else { :wait }, length)
+    }
   }
 }
 

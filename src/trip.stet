@@ -3,8 +3,9 @@ import zone { Zone }
 import ./minutes { Instant, Length }
 import ./rules { Activity, TimeOff }
 
-// The truck should arrive by `closes`. If it comes before `opens`, it waits.
-pub data Appointment { opens: Instant?, closes: Instant }
+// The truck should arrive by `closes`. If it comes before `opens`, it waits. That's time off
+// duty if the driver is resting.
+pub data Appointment { opens: Instant?, closes: Instant, is_resting: Bool = false }
 
 pub type Task =
   | spend(Activity, Length)  // If the activity is driving, this is a leg.
@@ -13,5 +14,6 @@ pub type Task =
 
 pub data Step { task: Task, label: Text = "" }
 
-// The schedule's times are shown in `zone`.
-pub data Trip { start: Instant, zone: Zone, steps: List<Step> }
+// The schedule's times are shown in `zone`. Inserted rests, and the waits of resting appointments,
+// are spent as `time_off`.
+pub data Trip { start: Instant, zone: Zone, time_off: TimeOff, steps: List<Step> }

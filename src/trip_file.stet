@@ -27,7 +27,10 @@ pub fn parse(text: Str) -> Trip {
 fn read_start(edit line: Line, current: Zone?) -> Trip {
   home = current else fail line.expected("`zone`", "")
   line.keyword("start")
-  Trip { start: read_instant(edit line, current), zone: home, steps: [] }
+  start = read_instant(edit line, current)
+  has_sleeper = line.accept("with")
+  if has_sleeper { line.keyword("sleeper") }
+  Trip { start, zone: home, time_off: if has_sleeper { :sleeper } else { :off }, steps: [] }
 }
 
 fn read_task(edit line: Line, current: Zone?) -> Task {
@@ -57,17 +60,21 @@ fn read_time_off(activity: TimeOff, edit line: Line, current: Zone?) -> Task {
 fn read_appointment(edit line: Line, current: Zone?) -> Appointment {
   keyword = line.word()
   match keyword {
-    "by" => Appointment { opens: none, closes: read_instant(edit line, current) }
+    "by" => {
+      closes = read_instant(edit line, current)
+      if line.accept("resting") { fail line.error("`appointment by` has no wait to rest in") }
+      Appointment { opens: none, closes }
+    }
     "at" => {
       instant = read_instant(edit line, current)
-      Appointment { opens: instant, closes: instant }
+      Appointment { opens: instant, closes: instant, is_resting: line.accept("resting") }
     }
     "from" => {
       opens = read_instant(edit line, current)
       line.keyword("to")
       closes = read_instant(edit line, current)
       if closes < opens { fail line.error("the appointment closes before it opens") }
-      Appointment { opens, closes }
+      Appointment { opens, closes, is_resting: line.accept("resting") }
     }
     else => fail line.expected("`at`, `by` or `from`", keyword)
   }

@@ -37,6 +37,28 @@ test "reads every kind of step" {
   ]
 }
 
+test "only a start with sleeper puts the driver's rests there" {
+  expect parse(heading).time_off == :off
+  expect parse("{heading} # with sleeper\nsleeper 1h").time_off == :off
+  expect parse("{heading} with sleeper").time_off == :sleeper
+  expect mistake("{heading} with") == "2: expected `sleeper`"
+  expect mistake("{heading} with off") == "2: expected `sleeper`, but found `off`"
+  expect mistake("{heading} sleeper") == "2: expected the end of the line, but found `sleeper`"
+}
+
+test "an appointment with a wait may say resting, before its label" {
+  time = "1970-01-01 01:00"
+  line = "{heading}\nappointment {each("at {time}", "from {time} to {time}")}"
+  slot = Appointment { opens: 60, closes: 60 }
+  expect parse("{line} resting \"Dock\"").steps
+    == [Step { task: :appointment(Appointment { ..slot, is_resting: true }), label: "Dock" }]
+  expect parse("{line} \"resting\"").steps == [Step { task: :appointment(slot), label: "resting" }]
+  expect mistake("{line} \"Dock\" resting")
+    == "3: expected the end of the line, but found `resting`"
+  expect mistake("{heading}\nappointment by {time} resting \"drop\"")
+    == "3: `appointment by` has no wait to rest in"
+}
+
 test "a trip begins with its zone and its start" {
   expect mistake("") == "0: there's no `start` line"
   expect mistake("start 2027-03-01 06:00")
