@@ -1,9 +1,10 @@
 // A driver's log, with a running reading for each clock, so that adding to it doesn't mean counting
 // the whole log again. It's stored as runs of one activity, so a year costs no more than a minute.
 import ./minutes { Instant, Length, last_instant }
+import ./pairing { Pairing, follows }
 import ./rules {
-  Activity, Clock, Rest, Rules, ends_with_reset, ends_with_rest, first_covered, forbids_driving,
-  last_reset, reading, settles,
+  Activity, Clock, Rest, Rules, counted, ends_with_reset, ends_with_rest, first_covered,
+  forbids_driving, last_reset, pair_of, reading, settles,
 }
 import ./schedule { extended }
 
@@ -19,11 +20,29 @@ spec fn are_runs_of(runs: [Run], log: [Activity]) -> Bool {
   }
 }
 
-// One clock's state: it covers the log from index `from`, where it has counted `used` minutes.
-data Gauge { from: Int = 0, used: Int = 0 }
+// A clock has counted `used` of the log's minutes from index `from` up to `to`.
+data Tally { from: Size = 0, to: Size = 0, used: Size = 0 }
+
+spec fn is_tally(tally: Tally, log: [Activity], clock: Clock, from: Int, to: Int) -> Bool {
+  tally.from == from and tally.to == to and tally.used == counted(log, clock, from, to)
+}
+
+// One clock's state. It covers what's left of the time between the parts of its latest pair, and of
+// the time since. Without a pair, `between` is empty.
+data Gauge { between: Tally = Tally {}, since: Tally = Tally {}, pairing: Pairing = Pairing() }
+
+fn Gauge.used(self) -> Int { @between.used + @since.used }
 
 spec fn is_accurate(gauge: Gauge, log: [Activity], clock: Clock) -> Bool {
-  gauge.from == first_covered(log, clock) and gauge.used == reading(log, clock)
+  from = first_covered(log, clock)
+  pair = pair_of(log, clock)
+  is_tally(gauge.between, log, clock, from, max(from, pair.second_start))
+    and is_tally(gauge.since, log, clock, max(from, pair.second_end), log.size)
+    and if clock.split is some(split) {
+      follows(gauge.pairing, log, split)
+    } else {
+      gauge.pairing == Pairing()
+    }
 }
 
 // Whether the activity last ended when the log was `end` minutes long, where 0 stands for never.
@@ -90,7 +109,7 @@ pub fn Logbook.readings(self) -> List<Size> {
   claim result.size == @rules.clocks.size
   claim every index, clock in @rules.clocks { result[index] == reading(@log, clock) }
 
-  @gauges.map(gauge => gauge.used)
+  @gauges.map(gauge => gauge.used())
 }
 
 // Whether the clock at this index forbids driving in the next minute.
@@ -98,7 +117,7 @@ pub fn Logbook.is_stopped_by(self, index: Int) -> Bool {
   require 0 <= index < @rules.clocks.size
   claim result == forbids_driving(@log, @rules.clocks[index])
 
-  @gauge_after(index, :drive, 1).used > @rules.clocks[index].limit
+  @gauge_after(index, :drive, 1).used() > @rules.clocks[index].limit
 }
 
 // Whether time from before the log began could still be on the clock at this index.
@@ -107,7 +126,7 @@ pub fn Logbook.is_too_short_for(self, index: Int) -> Bool {
   claim result == not settles(@log, @rules.clocks[index])
 
   is_window_covered = @rules.clocks[index].window is some(window) and window <= @size()
-  @gauges[index].from == 0 and not is_window_covered
+  @gauges[index].between.from == 0 and not is_window_covered
 }
 
 // What a clock's gauge would be after `length` more minutes of one activity.
@@ -116,19 +135,40 @@ fn Logbook.gauge_after(self, index: Int, activity: Activity, length: Length) -> 
   claim is_accurate(result, extended(@log, activity, length), @rules.clocks[index])
 
   clock = @rules.clocks[index]
-  start = @size()
-  end = start + length
+  gauge = @gauges[index]
+  end = @size() + length
+  pairing = if clock.split is some(split) {
+    gauge.pairing.after(split, activity, end)
+  } else {
+    gauge.pairing
+  }
+
   if clock.reset_by.any(rest => @would_complete(rest, activity, length)) {
-    return Gauge { from: end }
+    empty = Tally { from: end, to: end }
+    return Gauge { between: empty, since: empty, pairing }
   }
 
   proof a_reset_lasts_to_the_end(@log, clock, activity, length)
-  gauge = @gauges[index]
-  from = if clock.window is some(window) { max(gauge.from, end - window) } else { gauge.from }
-  dropped = @count(clock.counts, gauge.from, min(from, start))
-  added = if clock.counts.has(activity) { end - max(from, start) } else { 0 }
+  var from = max(gauge.between.from, pairing.first_end)
+  if clock.window is some(window) { from = max(from, end - window) }
   proof extending_adds_to_a_count(@log, clock.counts, from, activity, length)
-  Gauge { from, used: gauge.used - dropped + added }
+  Gauge {
+    between: @moved(gauge.between, clock, from, max(from, pairing.second_start), activity),
+    since: @moved(gauge.since, clock, max(from, pairing.second_end), end, activity),
+    pairing,
+  }
+}
+
+// Moves a tally forward, counting only the minutes that leave it or join it. Any minutes past the
+// end of the log are spent in `next`.
+fn Logbook.moved(self, tally: Tally, clock: Clock, from: Size, to: Size, next: Activity) -> Tally {
+  if from == to { return Tally { from, to } }
+  size = @size()
+  kept = if from < tally.to { tally.used - @count(clock.counts, tally.from, from) } else { 0 }
+  joining = max(from, tally.to)
+  logged = @count(clock.counts, min(joining, size), min(to, size))
+  added = if clock.counts.has(next) { max(to, size) - max(joining, size) } else { 0 }
+  Tally { from, to, used: kept + logged + added }
 }
 
 proof fn extending_adds_to_a_count(

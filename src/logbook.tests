@@ -1,3 +1,5 @@
+import ./split { SplitRest }
+
 const pause = Rest { name: "pause", length: 30, activities: [:off, :wait] }
 const sleep = Rest { name: "sleep", length: 600, activities: [:off] }
 
@@ -59,4 +61,39 @@ test "a log is too short for a clock until it has a reset or fills the window" {
   expect not logbook_after([stint], [(:off, 30), (:drive, 5)]).is_too_short_for(0)
   expect logbook_after([rolling], [(:work, 99)]).is_too_short_for(0)
   expect not logbook_after([rolling], [(:work, 100)]).is_too_short_for(0)
+}
+
+const halves = SplitRest { name: "halves", total: 40, activities: [:off], part: 10 }
+const shift = Clock { name: "shift", limit: 840, counts: [:drive, :work, :off], split: halves }
+
+// A pair is complete after the last of these, with 30 minutes between its parts.
+const paired: List<(Activity, Int)> = [(:drive, 5), (:off, 15), (:drive, 30), (:off, 25)]
+
+test "a pair leaves only what's between its parts, on only the clocks that name it" {
+  clocks = [shift, Clock { ..shift, split: none }]
+  expect logbook_after(clocks, paired[..3] + [(Activity.off, 24)]).readings() == [74, 74]
+  expect logbook_after(clocks, paired).readings() == [30, 75]
+  expect logbook_after(clocks, paired + [(Activity.off, 900), (:work, 2)]).readings() == [32, 977]
+}
+
+test "the next pair drops what the last one kept" {
+  expect logbook_after([shift], paired + [(Activity.work, 2), (:off, 14)]).readings() == [46]
+  expect logbook_after([shift], paired + [(Activity.work, 2), (:off, 15)]).readings() == [2]
+}
+
+test "a second part's minutes don't leave the window a second time" {
+  (worked, used) = each((5, 35), (6, 35), (35, 35), (36, 36), (60, 60), (61, 60))
+  clock = Clock { ..shift, window: 60 }
+  expect logbook_after([clock], paired + [(Activity.work, worked)]).readings() == [used]
+}
+
+test "a pair doesn't bring back what an ordinary rest dropped" {
+  clock = Clock { ..shift, reset_by: [Rest { name: "check", length: 3, activities: [:work] }] }
+  spans = [(Activity.off, 15), (:drive, 30), (:work, 3), (:drive, 7), (:off, 25)]
+  expect logbook_after([clock], spans).readings() == [7]
+}
+
+test "a complete pair makes a log long enough for its clock" {
+  expect logbook_after([shift], paired[..3] + [(Activity.off, 24)]).is_too_short_for(0)
+  expect not logbook_after([shift], paired).is_too_short_for(0)
 }

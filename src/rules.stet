@@ -3,6 +3,7 @@
 // The spec functions here define that meaning, slowly and plainly, over a *log*: a list with the
 // driver's activity in each minute, oldest first. The rest of the program is proved against them.
 import ./minutes { Length }
+import ./split { Pair, SplitRest, last_pair }
 
 pub type Activity = drive | work | wait | off | sleeper
 
@@ -18,7 +19,8 @@ pub data Clock {
   limit: Length,
   counts: List<Activity>,
   window: Length? = none,
-  reset_by: List<Rest> = [],
+  reset_by: List<Rest> = [],  // The ordinary rests that it names.
+  split: SplitRest? = none,
 }
 
 pub data Rules { rests: List<Rest> = [], clocks: List<Clock> = [] }
@@ -47,17 +49,39 @@ pub spec fn last_reset(log: [Activity], clock: Clock) -> Int {
   last_reset(log[..log.size - 1], clock)
 }
 
-// The oldest minute that's both after the clock's last reset and inside its window.
-pub spec fn first_covered(log: [Activity], clock: Clock) -> Int {
-  match clock.window {
-    some(window) => max(last_reset(log, clock), log.size - window)
-    none => last_reset(log, clock)
+// The latest complete pair of the clock's split rest, or an empty one at the log's start.
+pub spec fn pair_of(log: [Activity], clock: Clock) -> Pair {
+  match clock.split {
+    some(split) => last_pair(log, split)
+    none => Pair { first_end: 0, second_start: 0, second_end: 0 }
   }
 }
 
-// The minutes that the clock shows at the end of the log.
+// The oldest minute that's after the clock's last reset and its pair's first part, and is inside
+// its window.
+pub spec fn first_covered(log: [Activity], clock: Clock) -> Int {
+  dropped = max(last_reset(log, clock), pair_of(log, clock).first_end)
+  match clock.window {
+    some(window) => max(dropped, log.size - window)
+    none => dropped
+  }
+}
+
+// How many of the log's minutes from index `from` up to `to` have one of the clock's activities.
+pub spec fn counted(log: [Activity], clock: Clock, from: Int, to: Int) -> Int {
+  if 0 <= from <= to <= log.size {
+    log[from..to].count(activity => clock.counts.has(activity))
+  } else {
+    0
+  }
+}
+
+// The minutes that the clock shows at the end of the log. They leave out its pair's second part.
 pub spec fn reading(log: [Activity], clock: Clock) -> Int {
-  log[first_covered(log, clock)..].count(activity => clock.counts.has(activity))
+  from = first_covered(log, clock)
+  pair = pair_of(log, clock)
+  counted(log, clock, from, max(from, pair.second_start))
+    + counted(log, clock, max(from, pair.second_end), log.size)
 }
 
 // Whether one more minute of driving would end with the clock past its limit.
@@ -65,7 +89,9 @@ pub spec fn forbids_driving(log: [Activity], clock: Clock) -> Bool {
   reading(log + [Activity.drive], clock) > clock.limit
 }
 
-// Whether the log goes back through one of the clock's rests, or through its whole window.
+// Whether the log goes back through one of the clock's rests, a complete pair or its whole window.
 pub spec fn settles(log: [Activity], clock: Clock) -> Bool {
-  last_reset(log, clock) > 0 or (clock.window is some(window) and window <= log.size)
+  last_reset(log, clock) > 0
+    or pair_of(log, clock).first_end > 0
+    or (clock.window is some(window) and window <= log.size)
 }
