@@ -3,7 +3,7 @@
 // planner is right to give up. Each log's first minute is at `began`. Rests are spent as
 // `time_off`.
 import ./minutes { last_instant }
-import ./rules { Activity, Clock, TimeOff, forbids_driving }
+import ./rules { Activity, Clock, TimeOff, forbids_driving, is_cleared_by }
 import ./safety { time_off_would_not_help }
 import ./schedule { extended }
 import ./trip { Step, Task }
@@ -85,7 +85,7 @@ pub spec fn is_under_way(
   is_under_way(earlier, start, clocks, time_off) and match log[log.size - 1] {
     :drive => allows_driving(earlier, clocks)
     :off | :sleeper => log[log.size - 1] == time_off and any clock in clocks {
-      forbids_driving(earlier, clock) and clock.is_cleared_by(time_off)
+      forbids_driving(earlier, clock) and is_cleared_by(earlier, clock, time_off)
     }
     :work | :wait => false
   }
@@ -154,7 +154,7 @@ pub proof fn a_stuck_leg_overruns(
   require length > 0,
     clocks.has(clock),
     forbids_driving(log, clock),
-    not clock.is_cleared_by(time_off)
+    not is_cleared_by(log, clock, time_off)
   claim not fits_calendar(after_leg(log, length, began, clocks, time_off), began)
   decreases max(last_instant + 1 - began - log.size, 0)
 

@@ -1,10 +1,10 @@
 // A driver's log, with a running reading for each clock, so that adding to it doesn't mean counting
 // the whole log again. It's stored as runs of one activity, so a year costs no more than a minute.
-import ./minutes { Instant, Length, last_instant }
+import ./minutes { Instant, Length, last_instant, longest_length }
 import ./pairing { Pairing, follows }
 import ./rules {
-  Activity, Clock, Rest, Rules, counted, ends_with_reset, ends_with_rest, first_covered,
-  forbids_driving, last_reset, pair_of, reading, settles,
+  Activity, Clock, Rest, Rules, TimeOff, counted, ends_with_reset, ends_with_rest, first_covered,
+  forbids_driving, is_cleared_by, last_reset, pair_of, reading, settles,
 }
 import ./schedule { extended }
 
@@ -118,6 +118,18 @@ pub fn Logbook.is_stopped_by(self, index: Int) -> Bool {
   claim result == forbids_driving(@log, @rules.clocks[index])
 
   @gauge_after(index, :drive, 1).used() > @rules.clocks[index].limit
+}
+
+// Whether enough of this time off would free the driver from the clock at this index. No rest or
+// window is longer than the calendar, so that much of it settles the question.
+pub fn Logbook.would_be_freed_from(self, index: Int, time_off: TimeOff) -> Bool {
+  require 0 <= index < @rules.clocks.size
+  proved require forbids_driving(@log, @rules.clocks[index])
+  claim result == is_cleared_by(@log, @rules.clocks[index], time_off)
+
+  clock = @rules.clocks[index]
+  driving = if clock.counts.has(:drive) { 1 } else { 0 }
+  @gauge_after(index, time_off, longest_length).used() + driving <= clock.limit
 }
 
 // Whether time from before the log began could still be on the clock at this index.

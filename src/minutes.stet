@@ -7,7 +7,8 @@ pub const last_instant = 2_932_896 * 24 * 60
 pub type Instant = Int where first_instant <= it <= last_instant
 
 // A number of minutes that fits in the calendar.
-pub type Length = Int where 1 <= it <= last_instant - first_instant
+pub const longest_length = last_instant - first_instant
+pub type Length = Int where 1 <= it <= longest_length
 
 table Unit | letter: Str | minutes: Int {
   day      | "d"         | 1440

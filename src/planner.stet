@@ -5,7 +5,7 @@ import ./journey {
 }
 import ./logbook { Logbook }
 import ./minutes { Instant, Length, last_instant }
-import ./rules { Activity, TimeOff, forbids_driving }
+import ./rules { Activity, TimeOff, forbids_driving, is_cleared_by }
 import ./schedule {
   Span, Stage, after_spans, after_stages, does_its_step, driving_time, extended, is_only,
   is_planned, may_all_follow, may_follow,
@@ -109,7 +109,9 @@ spec fn has_time_for(book: Logbook, driving: Int, time_off: TimeOff) -> Bool {
 // Whether the log ends at `at`, with the named clock full, and no time off able to clear it.
 spec fn is_stuck(book: Logbook, name: Str, at: Int, time_off: TimeOff) -> Bool {
   at == book.now() and any clock in book.rules.clocks {
-    clock.name == name and forbids_driving(book.log, clock) and not clock.is_cleared_by(time_off)
+    clock.name == name
+      and forbids_driving(book.log, clock)
+      and not is_cleared_by(book.log, clock, time_off)
   }
 }
 
@@ -270,7 +272,7 @@ fn take_rest(edit book: Logbook, time_off: TimeOff) -> Span {
   forced_by = stopping_clocks(book)
   for index in forced_by {
     clock = book.rules.clocks[index]
-    if not clock.is_cleared_by(time_off) {
+    if not book.would_be_freed_from(index, time_off) {
       prove every left: Length { not has_time_for(book, left, time_off) } by {
         journey.a_stuck_leg_overruns(book.log, left, book.began, book.rules.clocks, clock, time_off)
       }

@@ -1,6 +1,7 @@
 import ./history { Change, replay }
 import ./minutes { format_length }
 import ./rules { Clock, Rest, Rules }
+import ./split { SplitRest }
 import ./trip { Appointment, Task }
 
 const hour = 60
@@ -158,13 +159,74 @@ test "a resting appointment is spent as inserted rests are, and written steps as
 
 test "whether a rest clears a clock can depend on the sleeper" {
   leg = Task.spend(:drive, 12 * hour)
-  berth = Clock { ..daily, reset_by: [Rest { ..sleep, activities: [:sleeper] }] }
-  expect outline([berth], [leg], :sleeper) == "drive 11:00, sleeper 10:00 daily, drive 1:00"
-  expect outline([berth], [leg], :off) fails :stuck("daily", 660)
+  bunk = Clock { ..daily, reset_by: [Rest { ..sleep, activities: [:sleeper] }] }
+  expect outline([bunk], [leg], :sleeper) == "drive 11:00, sleeper 10:00 daily, drive 1:00"
+  expect outline([bunk], [leg], :off) fails :stuck("daily", 660)
 
   cab = Clock { name: "cab", limit: 11 * hour, counts: [:drive, :sleeper], window: 24 * hour }
   expect outline([cab], [leg], :off) == "drive 11:00, off 13:00 cab, drive 1:00"
   expect outline([cab], [leg], :sleeper) fails :stuck("cab", 660)
+}
+
+const berth = SplitRest {
+  name: "berth",
+  total: 10 * hour,
+  activities: [:off, :sleeper],
+  part: 2 * hour,
+  sleeper: 7 * hour,
+}
+
+// Only pairs take time off this clock.
+const paired = Clock { name: "paired", limit: 11 * hour, counts: [:drive], split: berth }
+
+test "a rest ends on completing a pair, unless what's between the parts fills the clock" {
+  clock = Clock {
+    ..daily,
+    reset_by: [Rest { ..sleep, activities: [:off, :sleeper] }],
+    split: berth,
+  }
+
+  dock = Task.spend(:off, 3 * hour)
+  expect outline([clock], [:spend(:drive, 1), dock, :spend(:drive, 11 * hour)], :sleeper)
+    == "drive 0:01, off 3:00, drive 10:59, sleeper 7:00 daily, drive 0:01"
+  expect outline([clock], [dock, :spend(:drive, 11 * hour + 1)], :sleeper)
+    == "off 3:00, drive 11:00, sleeper 10:00 daily, drive 0:01"
+}
+
+test "a split rest frees the driver only with an earlier part, its sleeper time and room to drive" {
+  leg = Task.spend(:drive, 11 * hour)
+  first = Task.spend(:drive, 1)
+  expect outline([paired], [first, :spend(:sleeper, 7 * hour), leg], :off)
+    == "drive 0:01, sleeper 7:00, drive 10:59, off 3:00 paired, drive 0:01"
+  expect outline([paired], [first, :spend(:sleeper, 119), leg], :sleeper) fails :stuck(
+    "paired",
+    779,
+  )
+  expect outline([paired], [first, :spend(:off, 7 * hour), leg], :off) fails :stuck("paired", 1080)
+  expect outline([paired], [:spend(:sleeper, 7 * hour), first, leg], :sleeper) fails :stuck(
+    "paired",
+    1080,
+  )
+}
+
+test "an inserted rest continues a second part, and counts the sleeper time that it holds" {
+  tasks = [
+    Task.spend(:drive, hour),
+    :spend(:off, 2 * hour),
+    :spend(:drive, 10 * hour),
+    :spend(:sleeper, 7 * hour),
+    :spend(:drive, 1),
+  ]
+  expect outline([paired], tasks, :off).ends_with("sleeper 7:00, off 1:00 paired, drive 0:01")
+}
+
+test "a window clears a clock that counts time off, once a pair stops it counting" {
+  clock = Clock { ..paired, counts: [:drive, :off, :sleeper], window: 24 * hour }
+  tasks = [Task.spend(:sleeper, 7 * hour), :spend(:work, 1), :spend(:drive, 4 * hour + 1)]
+  expect outline([clock], tasks).ends_with("drive 4:00, off 3:00 paired, drive 0:01")
+  overworked = [Task.spend(:sleeper, 7 * hour), :spend(:work, 11 * hour), :spend(:drive, 1)]
+  expect outline([Clock { ..clock, counts: [:drive, :work, :off] }], overworked)
+    == "sleeper 7:00, work 11:00, off 13:00 paired, drive 0:01"
 }
 
 type Few = Int where 1 <= it <= 7
@@ -182,6 +244,7 @@ data Sketch {
   counts: [Activity; 3],
   window: Few?,
   rest: (Few, [Stay; 2]),
+  split: (Few, [Stay; 2], Few, Few?)?,
   past: [(Activity, Few); 3],
   stays: [(Stay, Few); 3],
   off_until: Few,
@@ -198,6 +261,15 @@ fn Sketch.figures(self, unit: Int) -> List<Int> {
 
   var clock = Clock { name: "c", limit: 1, counts: copy @counts[..], reset_by: [rest] }
   if @window is some(window) { clock.window = 3 * window * unit }
+  if @split is some((total, stays, part, sleeper)) {
+    clock.split = SplitRest {
+      name: "s",
+      total: total * unit,
+      activities: stays.map(stay => activity_of(stay)),
+      part: part * unit,
+      sleeper: if sleeper is some(length) { length * unit } else { none },
+    }
+  }
 
   var changes = List<Change>(), start = 0
   for (activity, length) in @past {

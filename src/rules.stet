@@ -3,7 +3,7 @@
 // The spec functions here define that meaning, slowly and plainly, over a *log*: a list with the
 // driver's activity in each minute, oldest first. The rest of the program is proved against them.
 import ./minutes { Length }
-import ./split { Pair, SplitRest, last_pair }
+import ./split { Pair, SplitRest, last_pair, last_stretch, part_before, would_pair }
 
 pub type Activity = drive | work | wait | off | sleeper
 
@@ -24,12 +24,6 @@ pub data Clock {
 }
 
 pub data Rules { rests: List<Rest> = [], clocks: List<Clock> = [] }
-
-// Whether enough of this kind of time off is sure to empty the clock.
-pub fn Clock.is_cleared_by(self, time_off: TimeOff) -> Bool {
-  @reset_by.any(rest => rest.activities.has(time_off))
-    or (@window is not none and not @counts.has(time_off))
-}
 
 // Whether the log ends with the whole of this rest.
 pub spec fn ends_with_rest(log: [Activity], rest: Rest) -> Bool {
@@ -87,6 +81,27 @@ pub spec fn reading(log: [Activity], clock: Clock) -> Int {
 // Whether one more minute of driving would end with the clock past its limit.
 pub spec fn forbids_driving(log: [Activity], clock: Clock) -> Bool {
   reading(log + [Activity.drive], clock) > clock.limit
+}
+
+// Whether enough of this time off, in one stretch after the log, is sure to leave room on the clock
+// for a minute of driving.
+pub spec fn is_cleared_by(log: [Activity], clock: Clock, time_off: TimeOff) -> Bool {
+  clock.reset_by.any(rest => rest.activities.has(time_off))
+    or (clock.window is not none and not clock.counts.has(time_off))
+    or (clock.split is some(split)
+      and would_pair(log, split, time_off)
+      and (clock.window is not none or kept_by_pair(log, clock, split) <= room(clock)))
+}
+
+// What the clock would keep, window aside, if the stretch that ends the log completed a pair.
+pub spec fn kept_by_pair(log: [Activity], clock: Clock, split: SplitRest) -> Int {
+  from = max(last_reset(log, clock), part_before(log, split).end)
+  counted(log, clock, from, max(from, last_stretch(log, split).start))
+}
+
+// The most that the clock can show and still have room for a minute of driving.
+pub spec fn room(clock: Clock) -> Int {
+  clock.limit - if clock.counts.has(:drive) { 1 } else { 0 }
 }
 
 // Whether the log goes back through one of the clock's rests, a complete pair or its whole window.

@@ -1,8 +1,8 @@
 // The harms that must never happen, worded as an auditor of the finished log would word them. They
 // don't mention readings, gauges or spans, so they would catch a mistake in how those are defined.
 import ./rules {
-  Activity, Clock, TimeOff, ends_with_reset, first_covered, forbids_driving, last_reset, reading,
-  settles,
+  Activity, Clock, TimeOff, ends_with_reset, first_covered, forbids_driving, is_cleared_by,
+  last_reset, reading, settles,
 }
 import ./schedule {
   Span, Stage, after_spans, after_stages, extended, is_legal_drive, is_planned, may_all_follow,
@@ -93,7 +93,7 @@ pub proof fn time_off_would_not_help(
   length: Int,
   time_off: TimeOff,
 ) {
-  require forbids_driving(log, clock), not clock.is_cleared_by(time_off)
+  require forbids_driving(log, clock), not is_cleared_by(log, clock, time_off)
   claim forbids_driving(extended(log, time_off, length), clock)
 
   if length > 0 {
@@ -105,7 +105,7 @@ pub proof fn time_off_would_not_help(
 // When the planner makes the driver rest for a clock, that frees them to drive, at the latest when
 // they've been off for as long as its window and each of its rests.
 pub proof fn time_off_would_help(log: [Activity], clock: Clock, length: Int, time_off: TimeOff) {
-  require clock.is_cleared_by(time_off)
+  require is_cleared_by(log, clock, time_off)
   require every rest in clock.reset_by { rest.length <= length }
   require if clock.window is some(window) { window <= length }
   claim not forbids_driving(extended(log, time_off, length), clock)
@@ -173,7 +173,7 @@ proof fn driving_first_adds_no_reset(log: [Activity], clock: Clock) {
 }
 
 proof fn a_minute_off_would_not_help(log: [Activity], clock: Clock, time_off: TimeOff) {
-  require not clock.is_cleared_by(time_off)
+  require not is_cleared_by(log, clock, time_off)
   claim reading(log + [time_off] + [Activity.drive], clock)
     >= reading(log + [Activity.drive], clock)
 

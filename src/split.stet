@@ -63,6 +63,15 @@ pub spec fn ends_with_pair(log: [Activity], split: SplitRest) -> Bool {
     and max(first.sleep, second.sleep) >= (split.sleeper else 0)
 }
 
+// Whether enough of this activity, in one stretch after the log, would complete a pair.
+pub spec fn would_pair(log: [Activity], split: SplitRest, activity: Activity) -> Bool {
+  first = part_before(log, split)
+  split.activities.has(activity)
+    and is_part(first, split)
+    and (activity == :sleeper
+      or max(first.sleep, last_stretch(log, split).sleep) >= (split.sleeper else 0))
+}
+
 // The latest complete pair, or an empty one at the log's start if there's none.
 pub spec fn last_pair(log: [Activity], split: SplitRest) -> Pair {
   claim 0 <= result.first_end <= result.second_start <= result.second_end <= log.size
