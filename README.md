@@ -65,16 +65,36 @@ saving time. Write `America/New_York` or `America/Denver`, say, or `America/Phoe
 | Statement | Meaning |
 |-|-|
 | `rest NAME is LENGTH of ACTIVITY, …` | An unbroken stretch at least this long, in any mix of these activities. Waiting counts only if `wait` is listed. |
+| `rest NAME is LENGTH of ACTIVITY, … in two parts of LENGTH` | A [split rest](#split-rests). It may end `with LENGTH of sleeper`. |
 | `clock NAME` | Begins a clock, which the next lines describe. |
 | `limit LENGTH` | No minute of driving may end with more than this on the clock. |
 | `counts ACTIVITY, …` | The activities that fill it. |
 | `window LENGTH` | Optional. Older minutes than this drop off the clock. |
-| `reset by NAME, …` | Optional. Any of these rests, declared above, empties the clock, and keeps it empty for as long as the rest goes on. |
+| `reset by NAME, …` | Optional. Any of these rests, declared above, empties the clock, and keeps it empty for as long as the rest goes on. The list may also have one split rest. |
 
 A list with `off` includes the sleeper. Listing `sleeper` doesn't include other time off.
 
 A full clock stops only driving. Work and waiting go on, and may take it past its limit.
 [examples/company.rules](examples/company.rules) has four clocks. It isn't a statement of any law.
+
+### Split rests
+
+    rest split is 10h of off in two parts of 2h with 7h of sleeper
+
+- A *part* is a whole unbroken stretch of the listed activities that lasts at least the part length
+  (2h). Shorter stretches are ignored. It may be in the history, in the trip or in both.
+- A part pairs only with the part just before it. The pair is complete once the second is long
+  enough to be a part, the two add up to the total (10h), and either holds the `with` length (7h) of
+  unbroken sleeper time. The `with` clause is optional, and needs `off` or `sleeper` in the list.
+- Each clock that names the rest then drops everything up to the end of the first part, and all of
+  the second for as long as it goes on. What it counted between them stays. Until then, the second
+  part's minutes count as usual.
+- A second part may be the first of the next pair, and a part that also completed an ordinary rest
+  still pairs. One part alone drops nothing, however long.
+- Ordinary rests and windows work alongside, and nothing dropped ever comes back.
+
+An inserted rest is one stretch. It may end on completing a pair, but goes on if driving is still
+forbidden. If no length of it would let the driver go on, the trip is refused.
 
 ### History
 
@@ -84,8 +104,9 @@ Each line is a change of activity. It lasts until the next, and the last one unt
     2027-02-28 07:00 drive
     2027-02-28 15:00 off
 
-For each clock, go back through a rest that resets it, or through its whole window. Otherwise the
-schedule ends with a warning that the clock was taken to be empty where the history begins.
+For each clock, go back through a rest that resets it, a complete pair of its split rest, or its
+whole window. Otherwise the schedule ends with a warning that the clock was taken to be empty where
+the history begins.
 
 If the last timed line is earlier than the trip's start, even by a minute, the schedule ends with a
 warning that says from when, for how long and as what that time was counted, as in the example. An

@@ -11,7 +11,24 @@ type Resting = off | sleeper | wait | work
 
 data ModelRest { length: Few, kinds: (Resting, Resting) }
 
-data ModelClock { limit: Few, counts: [Doing; 4], window_past_limit: Few?, is_reset_by: [Bool; 2] }
+type Brief = Int where 1 <= it <= 3
+
+data ModelSplit { total: Few, kinds: (Resting, Resting), part: Brief, sleeper: Brief? }
+
+// A `with` clause is refused unless the rest takes in the sleeper.
+fn ModelSplit.with_length(self) -> Brief? {
+  if is_among(@kinds, :sleeper) { @sleeper } else { none }
+}
+
+type SplitIndex = Int where 0 <= it <= 1
+
+data ModelClock {
+  limit: Few,
+  counts: [Doing; 4],
+  window_past_limit: Few?,
+  is_reset_by: [Bool; 2],
+  split: SplitIndex?,
+}
 
 // When the history begins.
 table Era   | begins: Str {
@@ -59,6 +76,7 @@ data World {
   era: Era,
   home: Place,
   rests: [ModelRest; 2],
+  splits: [ModelSplit; 2],
   clocks: Clocks,
   past: Past,
   confirmation: (Doing, Place)?,  // A last line for the history, at the trip's start.
@@ -119,11 +137,18 @@ fn World.rules_text(self) -> Text {
     text += "rest r{index} is {rest.length}m of {rest.kinds.0.name}, {rest.kinds.1.name}\n"
   }
 
+  for index, split in @splits {
+    text += "rest s{index} is {split.total}m of {split.kinds.0.name}, {split.kinds.1.name} "
+    text += "in two parts of {split.part}m"
+    text += if split.with_length() is some(length) { " with {length}m of sleeper\n" } else { "\n" }
+  }
+
   for index, clock in @clocks {
     text += "clock c{index}\nlimit {clock.limit}m\n"
     text += "counts {clock.counts.map(doing => doing.name).join(", ")}\n"
     if clock.window_past_limit is some(extra) { text += "window {clock.limit + extra}m\n" }
-    resets = [0, 1].filter(rest => clock.is_reset_by[rest]).map(rest => "r{rest}")
+    var resets = [0, 1].filter(rest => clock.is_reset_by[rest]).map(rest => "r{rest}")
+    if clock.split is some(split) { resets.push("s{split}") }
     if not resets.is_empty() { text += "reset by {resets.join(", ")}\n" }
   }
 
@@ -194,12 +219,50 @@ fn World.has_just_rested(self, clock: ModelClock, log: [Doing]) -> Bool {
   false
 }
 
-// Walks back from the end of the log, until it leaves the window or meets the end of a rest.
+data Part { start: Int, minutes: List<Doing> }
+
+fn Part.end(self) -> Int { @start + @minutes.size }
+
+fn Part.holds_sleeper(self, length: Int) -> Bool {
+  @minutes.split_where(doing => doing != :sleeper).any(sleep => sleep.size >= length)
+}
+
+// Every complete pair of the clock's split rest, anywhere in the log.
+fn World.pairs(self, clock: ModelClock, log: [Doing]) -> List<(Part, Part)> {
+  split = @splits[clock.split else return []]
+  var parts = List<Part>(), start = 0
+  for stretch in log.split_where(doing => not is_among(split.kinds, doing)) {
+    if stretch.size >= split.part { parts.push(Part { start, minutes: copy stretch }) }
+    start += stretch.size + 1
+  }
+
+  var pairs = List<(Part, Part)>()
+  for index in 1..parts.size {
+    (first, second) = (parts[index - 1], parts[index])
+    if first.minutes.size + second.minutes.size < split.total { continue }
+    if split.with_length() is some(length)
+        and not (first.holds_sleeper(length) or second.holds_sleeper(length)) {
+      continue
+    }
+
+    pairs.push((first, second))
+  }
+
+  pairs
+}
+
+// Walks back from the end of the log, until it leaves the window or meets the end of a rest. It
+// skips the minutes that any pair drops.
 fn World.used(self, clock: ModelClock, log: [Doing]) -> Int {
+  pairs = @pairs(clock, log)
   var total = 0
   for at in reverse 0..log.size {
     if clock.window_past_limit is some(extra) and log.size - at > clock.limit + extra { break }
     if @has_just_rested(clock, log[..at + 1]) { break }
+    if pairs.any(((first, second)) => at < first.end() or second.start <= at < second.end()) {
+      continue
+    }
+
     if clock.counts.any(counted => includes(counted.name, log[at])) { total += 1 }
   }
 
@@ -271,7 +334,7 @@ fn World.warnings(self, history: [Doing]) -> List<Text> {
       is_known = is_known or @has_just_rested(clock, history[..end])
     }
 
-    if is_known { continue }
+    if is_known or not @pairs(clock, history).is_empty() { continue }
     lines.push(
       "Warning: the history is too short for clock c{index}, "
         + "which is taken to be empty at {@shown(0)}."

@@ -23,7 +23,7 @@ pub data Clock {
   split: SplitRest? = none,
 }
 
-pub data Rules { rests: List<Rest> = [], clocks: List<Clock> = [] }
+pub data Rules { rests: List<Rest> = [], splits: List<SplitRest> = [], clocks: List<Clock> = [] }
 
 // Whether the log ends with the whole of this rest.
 pub spec fn ends_with_rest(log: [Activity], rest: Rest) -> Bool {

@@ -3,6 +3,10 @@
 import ./minutes { Length }
 import ./rules { Activity, Clock, Rest, Rules }
 import ./source { Line, SourceError }
+import ./split { SplitRest }
+
+// The rests on a `reset by` line.
+data Resets { rests: List<Rest> = [], split: SplitRest? = none }
 
 // A clock whose lines are still being read.
 type Draft {
@@ -11,7 +15,7 @@ type Draft {
   limit: Length? = none,
   counts: List<Activity>? = none,
   window: Length? = none,
-  reset_by: List<Rest>? = none,
+  reset_by: Resets? = none,
 }
 
 spec fn has_unique_names(clocks: [Clock]) -> Bool {
@@ -37,11 +41,11 @@ pub fn parse(text: Str) -> Rules {
     }
 
     match keyword {
-      "rest" => rules.rests.push(read_rest(edit line, rules.rests))
+      "rest" => add_rest(edit line, edit rules)
       "clock" => draft = read_heading(edit line, rules.clocks)
       else => {
         edit clock = draft else fail line.expected("`rest` or `clock`", keyword)
-        clock.read_property(keyword, edit line, rules.rests)
+        clock.read_property(keyword, edit line, rules)
       }
     }
 
@@ -56,9 +60,9 @@ pub fn parse(text: Str) -> Rules {
   rules
 }
 
-fn read_rest(edit line: Line, earlier: [Rest]) -> Rest {
+fn add_rest(edit line: Line, edit rules: Rules) {
   name = line.name()
-  if earlier.any(rest => rest.name == name) {
+  if rules.rests.any(rest => rest.name == name) or rules.splits.any(split => split.name == name) {
     fail line.error("there's already a rest named `{name}`")
   }
 
@@ -67,7 +71,30 @@ fn read_rest(edit line: Line, earlier: [Rest]) -> Rest {
   line.keyword("of")
   activities = line.activities()
   if activities.has(:drive) { fail line.error("driving can't be part of a rest") }
-  Rest { name, length, activities }
+  if line.accept("in") {
+    for word in ["two", "parts", "of"] { line.keyword(word) }
+    part = line.length()
+    sleeper = read_sleeper_time(edit line, activities)
+    rules.splits.push(SplitRest { name, total: length, activities, part, sleeper })
+  } else {
+    if line.accept("with") {
+      fail line.error("only a rest in two parts can have a `with` clause")
+    }
+
+    rules.rests.push(Rest { name, length, activities })
+  }
+}
+
+// Reads a split rest's `with` clause, if it has one.
+fn read_sleeper_time(edit line: Line, activities: [Activity]) -> Length? {
+  if not line.accept("with") { return none }
+  length = line.length()
+  for word in ["of", "sleeper"] { line.keyword(word) }
+  if not activities.has(:sleeper) {
+    fail line.error("a rest with a `with` clause has to list `off` or `sleeper`")
+  }
+
+  length
 }
 
 fn read_heading(edit line: Line, earlier: [Clock]) -> Draft {
@@ -79,12 +106,12 @@ fn read_heading(edit line: Line, earlier: [Clock]) -> Draft {
   Draft { name, line: line.number }
 }
 
-fn Draft.read_property(edit self, keyword: Str, edit line: Line, rests: [Rest]) {
+fn Draft.read_property(edit self, keyword: Str, edit line: Line, rules: Rules) {
   was_given = match keyword {
     "limit" => replace(edit @limit, line.length()) is not none
     "counts" => replace(edit @counts, line.activities()) is not none
     "window" => replace(edit @window, line.length()) is not none
-    "reset" => replace(edit @reset_by, read_resets(edit line, rests)) is not none
+    "reset" => replace(edit @reset_by, read_resets(edit line, rules)) is not none
     else =>
       fail line.expected("`limit`, `counts`, `window`, `reset by`, `rest` or `clock`", keyword)
   }
@@ -94,12 +121,26 @@ fn Draft.read_property(edit self, keyword: Str, edit line: Line, rests: [Rest]) 
   }
 }
 
-fn read_resets(edit line: Line, rests: [Rest]) -> List<Rest> {
+fn read_resets(edit line: Line, rules: Rules) -> Resets {
   line.keyword("by")
-  line.names().map(name => {
-    rests.first_where(rest => rest.name == name)
-      else fail line.error("no rest named `{name}` is declared above")
-  })
+  var resets = Resets {}
+  for name in line.names() {
+    if rules.splits.first_where(split => split.name == name) is some(split) {
+      if resets.split is some(other) and other.name != name {
+        fail line.error(
+          "a clock can have only one split rest, but `{other.name}` and `{name}` are two"
+        )
+      }
+
+      resets.split = split
+    } else {
+      rest = rules.rests.first_where(rest => rest.name == name)
+        else fail line.error("no rest named `{name}` is declared above")
+      resets.rests.push(rest)
+    }
+  }
+
+  resets
 }
 
 fn Draft.finish(self) -> Clock {
@@ -111,7 +152,8 @@ fn Draft.finish(self) -> Clock {
     fail @error("needs a window that's longer than its limit")
   }
 
-  Clock { name: @name, limit, counts, window: @window, reset_by: @reset_by else [] }
+  resets = @reset_by else Resets {}
+  Clock { name: @name, limit, counts, window: @window, reset_by: resets.rests, split: resets.split }
 }
 
 fn Draft.error(self, problem: Str) -> SourceError {

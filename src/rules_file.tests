@@ -94,3 +94,41 @@ test "a name is declared once" {
   expect mistake("rest a is 1h of off\nrest a is 2h of off")
     == "2: there's already a rest named `a`"
 }
+
+test "reads a split rest, with or without sleeper time, beside ordinary rests" {
+  (clause, sleeper) = each(("", Length.of(0)), ("with 7h of sleeper", Length.of(420)))
+  clock = parse("""
+    rest night is 10h of sleeper
+    rest split is 9h of off in two parts of 2h {clause}
+    clock a
+      limit 11h
+      counts drive
+      reset by split, night, split
+    """).clocks[0]
+
+  expect clock.reset_by == [Rest { name: "night", length: 600, activities: [:sleeper] }]
+  expect clock.split
+    == SplitRest { name: "split", total: 540, activities: [:off, :sleeper], part: 120, sleeper }
+}
+
+test "a slip in a split rest is refused" {
+  rest = "rest a is 10h of"
+  parts = "in two parts of 2h"
+  expect mistake("{rest} off, drive {parts}") == "1: driving can't be part of a rest"
+  expect mistake("{rest} off with 7h of sleeper")
+    == "1: only a rest in two parts can have a `with` clause"
+  expect mistake("{rest} wait, work {parts} with 7h of sleeper")
+    == "1: a rest with a `with` clause has to list `off` or `sleeper`"
+  expect mistake("{rest} off in three parts of 2h") == "1: expected `two`, but found `three`"
+  expect mistake("{rest} off {parts} with 7h of off") == "1: expected `sleeper`, but found `off`"
+  expect mistake("{rest} off {parts} with 7h of sleeper, off")
+    == "1: expected the end of the line, but found `, off`"
+  expect mistake("{rest} off {each("", parts)}\n{rest} off {each("", parts)}")
+    == "2: there's already a rest named `a`"
+}
+
+test "a clock can't name two split rests, even if they say the same" {
+  rests = "rest a is 10h of off in two parts of 2h\nrest b is 10h of off in two parts of 2h"
+  expect mistake("{rests}\nclock c\nlimit 1h\ncounts drive\nreset by a, a, b")
+    == "6: a clock can have only one split rest, but `a` and `b` are two"
+}
