@@ -6,6 +6,11 @@ const example_history: Str = embed "../examples/dana.history"
 const example_trip: Str = embed "../examples/salt-lake.trip"
 const example_schedule: Str = embed "../examples/salt-lake.schedule"
 
+const sleeper_rules: Str = embed "../examples/sleeper.rules"
+const sleeper_history: Str = embed "../examples/lee.history"
+const sleeper_trip: Str = embed "../examples/dallas.trip"
+const sleeper_schedule: Str = embed "../examples/dallas.schedule"
+
 const two_clocks = """
   rest overnight is 10h of off
   rest restart is 34h of off
@@ -360,5 +365,267 @@ test "a reader that goes away ends the tool with 141" with scenarios {
     process = start_command(arguments)
     process.close_output()
     expect process.wait_for_exit(1m) == 141
+  })
+}
+
+const split_rules = """
+  rest overnight is 10h of off
+  rest restart is 34h of off
+  rest split is 10h of off in two parts of 2h with 7h of sleeper
+  clock driving
+    limit 11h
+    counts drive
+    reset by overnight, split
+  clock shift
+    limit 14h
+    counts drive, work, wait, off
+    reset by overnight, split
+  clock cycle
+    limit 70h
+    counts drive, work, wait
+    window 8d
+    reset by restart
+  """
+
+const rested = "zone UTC\n2027-02-27 19:00 off\n2027-03-01 06:00 off"
+
+fn expect_answer(rules: Str, history: Str, trip: Str, answer: CommandResult) {
+  with_tool(() => {
+    write_file("rules", rules)
+    write_file("history", history)
+    write_file("trip", trip)
+    expect run_command(arguments) == answer
+  })
+}
+
+test "three hours at the dock and seven in the sleeper make a pair" with scenarios {
+  trip = """
+    zone UTC
+    start 2027-03-01 06:00 with sleeper
+    drive 5h "to the dock"
+    appointment from 2027-03-01 14:00 to 2027-03-01 15:00 resting "pickup"
+    drive 11h "to the drop"
+    appointment by 2027-03-02 09:00 "drop"
+    """
+
+  stdout = """
+    Time                      Activity  Length  driving  shift  cycle  Note
+    Limits                                        11:00  14:00  70:00
+    Before the trip                                0:00   0:00   0:00
+    Mon 2027-03-01 06:00 UTC  drive       5:00     5:00   5:00   5:00  to the dock
+    Mon 2027-03-01 11:00 UTC  sleeper     3:00     5:00   8:00   5:00  pickup
+    Mon 2027-03-01 14:00 UTC  drive       6:00    11:00  14:00  11:00  to the drop
+    Mon 2027-03-01 20:00 UTC  sleeper     7:00     6:00   6:00  11:00  rest forced by driving, shift
+    Tue 2027-03-02 03:00 UTC  drive       5:00    11:00  11:00  16:00  to the drop
+    Tue 2027-03-02 08:00 UTC  end
+
+    Appointment  Due by                    Arrival                   Result
+    pickup       Mon 2027-03-01 15:00 UTC  Mon 2027-03-01 11:00 UTC  kept
+    drop         Tue 2027-03-02 09:00 UTC  Tue 2027-03-02 08:00 UTC  kept
+
+    """
+
+  expect_answer(split_rules, rested, trip, CommandResult { stdout })
+}
+
+test "without the sleeper the same trip takes ten hours off, and is late" with scenarios {
+  trip = """
+    zone UTC
+    start 2027-03-01 06:00
+    drive 5h "to the dock"
+    appointment from 2027-03-01 14:00 to 2027-03-01 15:00 resting "pickup"
+    drive 11h "to the drop"
+    appointment by 2027-03-02 09:00 "drop"
+    """
+
+  stdout = """
+    Time                      Activity  Length  driving  shift  cycle  Note
+    Limits                                        11:00  14:00  70:00
+    Before the trip                                0:00   0:00   0:00
+    Mon 2027-03-01 06:00 UTC  drive       5:00     5:00   5:00   5:00  to the dock
+    Mon 2027-03-01 11:00 UTC  off         3:00     5:00   8:00   5:00  pickup
+    Mon 2027-03-01 14:00 UTC  drive       6:00    11:00  14:00  11:00  to the drop
+    Mon 2027-03-01 20:00 UTC  off        10:00     0:00   0:00  11:00  rest forced by driving, shift
+    Tue 2027-03-02 06:00 UTC  drive       5:00     5:00   5:00  16:00  to the drop
+    Tue 2027-03-02 11:00 UTC  end
+
+    Appointment  Due by                    Arrival                   Result
+    pickup       Mon 2027-03-01 15:00 UTC  Mon 2027-03-01 11:00 UTC  kept
+    drop         Tue 2027-03-02 09:00 UTC  Tue 2027-03-02 11:00 UTC  MISSED by 2:00
+
+    """
+
+  expect_answer(split_rules, rested, trip, CommandResult { exit_code: 1, stdout })
+}
+
+test "a rest pairs with the part just before it, and not with a shorter stretch" with scenarios {
+  trip = """
+    zone UTC
+    start 2027-03-01 06:00 with sleeper
+    drive 1h
+    off 3h "a part"
+    drive 1h
+    off 2h "the part just before"
+    drive 1h
+    off 1h59m "no part"
+    drive 5h
+    """
+
+  stdout = """
+    Time                      Activity  Length  driving  shift  cycle  Note
+    Limits                                        11:00  14:00  70:00
+    Before the trip                                0:00   0:00   0:00
+    Mon 2027-03-01 06:00 UTC  drive       1:00     1:00   1:00   1:00
+    Mon 2027-03-01 07:00 UTC  off         3:00     1:00   4:00   1:00  a part
+    Mon 2027-03-01 10:00 UTC  drive       1:00     2:00   5:00   2:00
+    Mon 2027-03-01 11:00 UTC  off         2:00     2:00   7:00   2:00  the part just before
+    Mon 2027-03-01 13:00 UTC  drive       1:00     3:00   8:00   3:00
+    Mon 2027-03-01 14:00 UTC  off         1:59     3:00   9:59   3:00  no part
+    Mon 2027-03-01 15:59 UTC  drive       4:01     7:01  14:00   7:01
+    Mon 2027-03-01 20:00 UTC  sleeper     8:00     5:01   7:00   7:01  rest forced by shift
+    Tue 2027-03-02 04:00 UTC  drive       0:59     6:00   7:59   8:00
+    Tue 2027-03-02 04:59 UTC  end
+
+    """
+
+  expect_answer(split_rules, rested, trip, CommandResult { stdout })
+}
+
+test "a pair waits for seven unbroken hours in the sleeper" with scenarios {
+  trip = """
+    zone UTC
+    start 2027-03-01 06:00
+    drive 1h
+    sleeper 4h
+    off 1m
+    sleeper 4h "not seven unbroken"
+    drive 1h
+    off 3h
+    drive 30m
+    sleeper until 2027-03-02 02:30
+    sleeper 1m "seven at last"
+    off 1h
+    """
+
+  stdout = """
+    Time                      Activity  Length  driving  shift  cycle  Note
+    Limits                                        11:00  14:00  70:00
+    Before the trip                                0:00   0:00   0:00
+    Mon 2027-03-01 06:00 UTC  drive       1:00     1:00   1:00   1:00
+    Mon 2027-03-01 07:00 UTC  sleeper     4:00     1:00   5:00   1:00
+    Mon 2027-03-01 11:00 UTC  off         0:01     1:00   5:01   1:00
+    Mon 2027-03-01 11:01 UTC  sleeper     4:00     1:00   9:01   1:00  not seven unbroken
+    Mon 2027-03-01 15:01 UTC  drive       1:00     2:00  10:01   2:00
+    Mon 2027-03-01 16:01 UTC  off         3:00     2:00  13:01   2:00
+    Mon 2027-03-01 19:01 UTC  drive       0:30     2:30  13:31   2:30
+    Mon 2027-03-01 19:31 UTC  sleeper     6:59     2:30  20:30   2:30
+    Tue 2027-03-02 02:30 UTC  sleeper     0:01     0:30   0:30   2:30  seven at last
+    Tue 2027-03-02 02:31 UTC  off         1:00     0:30   0:30   2:30
+    Tue 2027-03-02 03:31 UTC  end
+
+    """
+
+  expect_answer(split_rules, rested, trip, CommandResult { stdout })
+}
+
+test "a pair in the history counts, and spares its clocks the warning" with scenarios {
+  history = """
+    zone UTC
+    2027-02-28 10:00 drive
+    2027-02-28 15:00 sleeper
+    2027-02-28 23:00 drive
+    2027-03-01 03:00 off
+    2027-03-01 05:00 sleeper
+    """
+
+  trip = """
+    zone UTC
+    start 2027-03-01 06:00 with sleeper
+    drive 8h
+    """
+
+  stdout = """
+    Time                      Activity  Length  driving  shift  cycle  Note
+    Limits                                        11:00  14:00  70:00
+    Before the trip                                4:00   4:00   9:00
+    Mon 2027-03-01 06:00 UTC  drive       7:00    11:00  11:00  16:00
+    Mon 2027-03-01 13:00 UTC  sleeper     7:00     7:00   7:00  16:00  rest forced by driving
+    Mon 2027-03-01 20:00 UTC  drive       1:00     8:00   8:00  17:00
+    Mon 2027-03-01 21:00 UTC  end
+
+    Warning: the history is too short for clock cycle, which is taken to be empty at Sun 2027-02-28 10:00 UTC.
+    Warning: the history stops at Mon 2027-03-01 05:00 UTC, and the 1:00 until the trip starts is taken to be sleeper.
+
+    """
+
+  expect_answer(split_rules, history, trip, CommandResult { stdout })
+}
+
+test "a part that was also an ordinary rest pairs, and a rest may outlast its pair" with scenarios {
+  history = """
+    zone UTC
+    2027-02-27 19:00 sleeper
+    2027-03-01 06:00 sleeper
+    """
+
+  trip = """
+    zone UTC
+    start 2027-03-01 06:00 with sleeper
+    work 1h
+    appointment at 2027-03-01 10:00 resting "pairs with last night"
+    drive 12h
+    """
+
+  stdout = """
+    Time                      Activity  Length  driving  shift  cycle  Note
+    Limits                                        11:00  14:00  70:00
+    Before the trip                                0:00   0:00   0:00
+    Mon 2027-03-01 06:00 UTC  work        1:00     0:00   1:00   1:00
+    Mon 2027-03-01 07:00 UTC  sleeper     3:00     0:00   1:00   1:00  pairs with last night
+    Mon 2027-03-01 10:00 UTC  drive      11:00    11:00  12:00  12:00
+    Mon 2027-03-01 21:00 UTC  sleeper    10:00     0:00   0:00  12:00  rest forced by driving
+    Tue 2027-03-02 07:00 UTC  drive       1:00     1:00   1:00  13:00
+    Tue 2027-03-02 08:00 UTC  end
+
+    Appointment            Due by                    Arrival                   Result
+    pairs with last night  Mon 2027-03-01 10:00 UTC  Mon 2027-03-01 07:00 UTC  kept
+
+    """
+
+  expect_answer(split_rules, history, trip, CommandResult { stdout })
+}
+
+test "a trip is refused if what's between the parts would still fill the clock" with scenarios {
+  expect_answer(
+    "rest split is 10h of sleeper in two parts of 2h\n"
+      + "clock driving\nlimit 11h\ncounts drive\nreset by split",
+    "zone UTC\n2027-03-01 01:00 sleeper\n2027-03-01 06:00 sleeper",
+    "zone UTC\nstart 2027-03-01 06:00 with sleeper\ndrive 12h",
+    refusal(
+      3,
+      "clock `driving` stops the driver at Mon 2027-03-01 17:00 UTC, and no time off clears it",
+    ),
+  )
+}
+
+test "a deadline can't say resting" with scenarios {
+  trip = """
+    zone UTC
+    start 2027-03-01 06:00 with sleeper
+    drive 1h
+    appointment by 2027-03-01 12:00 resting "drop"
+    """
+
+  expect_answer(
+    split_rules,
+    rested,
+    trip,
+    refusal(2, "trip:4: `appointment by` has no wait to rest in"),
+  )
+}
+
+test "the example of a split rest keeps its appointments" with scenarios {
+  expect_answer(sleeper_rules, sleeper_history, sleeper_trip, CommandResult {
+    stdout: sleeper_schedule,
   })
 }
