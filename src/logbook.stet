@@ -1,89 +1,59 @@
 // A driver's log, with a running reading for each clock, so that adding to it doesn't mean counting
-// the whole log again. It's stored as runs of one activity, so a year costs no more than a minute.
+// the whole log again.
 import ./minutes { Instant, Length, last_instant, longest_length }
 import ./pairing { Pairing, follows }
 import ./rules {
-  Activity, Clock, Rest, Rules, TimeOff, counted, ends_with_reset, ends_with_rest, first_covered,
-  forbids_driving, is_cleared_by, last_reset, pair_of, reading, settles,
+  Activity, Clock, Rules, TimeOff, counted, ends_with_reset, first_covered, forbids_driving,
+  is_cleared_by, last_reset, pair_of, reading, settles,
 }
 import ./schedule { extended }
+import ./timeline { Timeline }
 
-// The minutes of a log from index `start` up to `end`.
-data Run { activity: Activity, start: Size, end: Size }
-
-// Whether the runs go through the whole log in order, each with the activity of its minutes.
-spec fn are_runs_of(runs: [Run], log: [Activity]) -> Bool {
-  (runs.last()?.end else 0) == log.size and every index, run in runs {
-    run.start == (if index == 0 { 0 } else { runs[index - 1].end })
-      and run.start < run.end <= log.size
-      and every at in run.start..run.end { log[at] == run.activity }
-  }
-}
-
-// A clock has counted `used` of the log's minutes from index `from` up to `to`.
-data Tally { from: Size = 0, to: Size = 0, used: Size = 0 }
-
-spec fn is_tally(tally: Tally, log: [Activity], clock: Clock, from: Int, to: Int) -> Bool {
-  tally.from == from and tally.to == to and tally.used == counted(log, clock, from, to)
-}
+// A clock has counted `used` minutes from index `from` of the log on.
+data Tally { from: Int = 0, used: Int = 0 }
 
 // One clock's state. It covers what's left of the time between the parts of its latest pair, and of
-// the time since. Without a pair, `between` is empty.
-data Gauge { between: Tally = Tally {}, since: Tally = Tally {}, pairing: Pairing = Pairing() }
+// the time since. A clock with no split rest has only `since`.
+data Gauge { since: Tally = Tally {}, between: Tally = Tally {}, pairing: Pairing = Pairing() }
 
 fn Gauge.used(self) -> Int { @between.used + @since.used }
 
 spec fn is_accurate(gauge: Gauge, log: [Activity], clock: Clock) -> Bool {
   from = first_covered(log, clock)
   pair = pair_of(log, clock)
-  is_tally(gauge.between, log, clock, from, max(from, pair.second_start))
-    and is_tally(gauge.since, log, clock, max(from, pair.second_end), log.size)
-    and if clock.split is some(split) {
-      follows(gauge.pairing, log, split)
-    } else {
-      gauge.pairing == Pairing()
+  gauge.since.from == max(from, pair.second_end)
+    and gauge.since.used == counted(log, clock, gauge.since.from, log.size)
+    and gauge.between.used == counted(log, clock, from, max(from, pair.second_start))
+    and match clock.split {
+      some(split) => gauge.between.from == from and follows(gauge.pairing, log, split)
+      none => true
     }
-}
-
-// Whether the activity last ended when the log was `end` minutes long, where 0 stands for never.
-spec fn is_last_end(end: Int, log: [Activity], activity: Activity) -> Bool {
-  0 <= end <= log.size
-    and (end == 0 or log[end - 1] == activity)
-    and every at in end..log.size { log[at] != activity }
 }
 
 pub type Logbook {
   pub readonly rules: Rules,
   pub readonly began: Instant,
   pub readonly log: ProofOnly<List<Activity>>,  // Each minute's activity, for claims.
-  runs: List<Run>,
+  timeline: Timeline,
   gauges: List<Gauge>,  // One for each clock.
-  last_ends: [Int; 5],  // One for each activity.
 }
   claim @began + @log.size <= last_instant
-  claim are_runs_of(@runs, @log)
+  claim @timeline.log == @log
   claim @gauges.size == @rules.clocks.size
   claim every index, clock in @rules.clocks { is_accurate(@gauges[index], @log, clock) }
-  claim every activity: Activity { is_last_end(@last_ends[Int(activity)], @log, activity) }
 
 pub fn Logbook.new(take rules: Rules, began: Instant) -> Logbook {
   claim result.rules == old rules and result.began == began and result.log.is_empty()
 
   gauges = List.filled(rules.clocks.size, Gauge {})
-  Logbook { rules, began, log: proof_only([]), runs: [], gauges, last_ends: [0; 5] }
+  Logbook { rules, began, log: proof_only([]), timeline: Timeline(), gauges }
 }
 
 // When the log ends.
 pub fn Logbook.now(self) -> Instant {
   claim result == @began + @log.size
 
-  @began + @size()
-}
-
-fn Logbook.size(self) -> Size {
-  claim result == @log.size
-
-  @runs.last()?.end else 0
+  @began + @timeline.size()
 }
 
 // Adds `length` minutes of one activity to the log.
@@ -92,16 +62,9 @@ pub fn Logbook.record(edit self, activity: Activity, length: Length) {
   claim @log == extended(old @log, activity, length)
   claim @rules == old @rules and @began == old @began
 
-  start = @size()
-  end = start + length
-  @gauges = List.filled_by(@gauges.size, index => @gauge_after(index, activity, length))
-  @log = proof_only(extended(@log, activity, length))
-  @last_ends[Int(activity)] = end
-  if @runs.last()?.activity == activity {
-    @runs[@runs.size - 1].end = end
-  } else {
-    @runs.push(Run { activity, start, end })
-  }
+  for index, clock in @rules.clocks { @gauges[index].advance(@timeline, clock, activity, length) }
+  @timeline.add(activity, length)
+  @log = @timeline.log
 }
 
 // The minutes on each clock.
@@ -117,7 +80,9 @@ pub fn Logbook.is_stopped_by(self, index: Int) -> Bool {
   require 0 <= index < @rules.clocks.size
   claim result == forbids_driving(@log, @rules.clocks[index])
 
-  @gauge_after(index, :drive, 1).used() > @rules.clocks[index].limit
+  // This is asked for every minute of a leg, and most of the time the clock has room to spare.
+  limit = @rules.clocks[index].limit
+  @gauges[index].used() >= limit and @used_after(index, :drive, 1) > limit
 }
 
 // Whether enough of this time off would free the driver from the clock at this index. No rest or
@@ -129,7 +94,7 @@ pub fn Logbook.would_be_freed_from(self, index: Int, time_off: TimeOff) -> Bool 
 
   clock = @rules.clocks[index]
   driving = if clock.counts.has(:drive) { 1 } else { 0 }
-  @gauge_after(index, time_off, longest_length).used() + driving <= clock.limit
+  @used_after(index, time_off, longest_length) + driving <= clock.limit
 }
 
 // Whether time from before the log began could still be on the clock at this index.
@@ -137,50 +102,61 @@ pub fn Logbook.is_too_short_for(self, index: Int) -> Bool {
   require 0 <= index < @rules.clocks.size
   claim result == not settles(@log, @rules.clocks[index])
 
-  is_window_covered = @rules.clocks[index].window is some(window) and window <= @size()
-  @gauges[index].between.from == 0 and not is_window_covered
+  is_window_covered = @rules.clocks[index].window is some(window) and window <= @timeline.size()
+  @gauges[index].since.from == 0 and not is_window_covered
 }
 
-// What a clock's gauge would be after `length` more minutes of one activity.
-fn Logbook.gauge_after(self, index: Int, activity: Activity, length: Length) -> Gauge {
+// What a clock would show after `length` more minutes of one activity.
+fn Logbook.used_after(self, index: Int, activity: Activity, length: Length) -> Int {
   require 0 <= index < @rules.clocks.size
-  claim is_accurate(result, extended(@log, activity, length), @rules.clocks[index])
+  claim result == reading(extended(@log, activity, length), @rules.clocks[index])
 
-  clock = @rules.clocks[index]
-  gauge = @gauges[index]
-  end = @size() + length
-  pairing = if clock.split is some(split) {
-    gauge.pairing.after(split, activity, end)
-  } else {
-    gauge.pairing
-  }
-
-  if clock.reset_by.any(rest => @would_complete(rest, activity, length)) {
-    empty = Tally { from: end, to: end }
-    return Gauge { between: empty, since: empty, pairing }
-  }
-
-  proof a_reset_lasts_to_the_end(@log, clock, activity, length)
-  var from = max(gauge.between.from, pairing.first_end)
-  if clock.window is some(window) { from = max(from, end - window) }
-  proof extending_adds_to_a_count(@log, clock.counts, from, activity, length)
-  Gauge {
-    between: @moved(gauge.between, clock, from, max(from, pairing.second_start), activity),
-    since: @moved(gauge.since, clock, max(from, pairing.second_end), end, activity),
-    pairing,
-  }
+  var gauge = copy @gauges[index]
+  gauge.advance(@timeline, @rules.clocks[index], activity, length)
+  gauge.used()
 }
 
-// Moves a tally forward, counting only the minutes that leave it or join it. Any minutes past the
-// end of the log are spent in `next`.
-fn Logbook.moved(self, tally: Tally, clock: Clock, from: Size, to: Size, next: Activity) -> Tally {
-  if from == to { return Tally { from, to } }
-  size = @size()
-  kept = if from < tally.to { tally.used - @count(clock.counts, tally.from, from) } else { 0 }
-  joining = max(from, tally.to)
-  logged = @count(clock.counts, min(joining, size), min(to, size))
-  added = if clock.counts.has(next) { max(to, size) - max(joining, size) } else { 0 }
-  Tally { from, to, used: kept + logged + added }
+// Moves the gauge on from the end of `past`, by `length` minutes of one activity.
+fn Gauge.advance(edit self, past: Timeline, clock: Clock, activity: Activity, length: Length) {
+  proved require is_accurate(self, past.log, clock)
+  claim is_accurate(self, extended(past.log, activity, length), clock)
+
+  start = past.size()
+  end = start + length
+  var oldest = if clock.window is some(window) { end - window } else { 0 }
+  if clock.reset_by.any(rest => past.would_complete(rest, activity, length)) {
+    oldest = end
+  } else {
+    proof a_reset_lasts_to_the_end(past.log, clock, activity, length)
+  }
+
+  if clock.split is some(split) {
+    pairing = @pairing.after(split, activity, end)
+    @between = @between_after(past, clock, oldest, pairing)
+    @pairing = pairing
+    oldest = max(oldest, pairing.second_end)
+  }
+
+  from = max(@since.from, oldest)
+  kept = if from < start { @since.used - past.count(clock.counts, @since.from, from) } else { 0 }
+  added = if clock.counts.has(activity) { end - max(from, start) } else { 0 }
+  proof extending_adds_to_a_count(past.log, clock.counts, from, activity, length)
+  @since = Tally { from, used: kept + added }
+}
+
+// The tally between the parts of `pairing`'s pair, without any minutes before `oldest`. It's only
+// counted afresh for a new pair.
+fn Gauge.between_after(self, past: Timeline, clock: Clock, oldest: Int, pairing: Pairing) -> Tally {
+  from = max(max(@between.from, oldest), pairing.first_end)
+  used = if from >= pairing.second_start {
+    0
+  } else if pairing.second_start == @pairing.second_start {
+    @between.used - past.count(clock.counts, @between.from, from)
+  } else {
+    past.count(clock.counts, from, pairing.second_start)
+  }
+
+  Tally { from, used }
 }
 
 proof fn extending_adds_to_a_count(
@@ -206,37 +182,4 @@ proof fn a_reset_lasts_to_the_end(log: [Activity], clock: Clock, activity: Activ
   claim last_reset(extended(log, activity, length), clock) == last_reset(log, clock)
 
   if length > 1 { a_reset_lasts_to_the_end(log, clock, activity, length - 1) }
-}
-
-// How many of the log's minutes from index `from` up to `to` have one of these activities.
-fn Logbook.count(self, activities: [Activity], from: Int, to: Int) -> Int {
-  require 0 <= from <= to <= @size()
-  claim result == @log[from..to].count(activity => activities.has(activity))
-
-  var total = 0, at = from
-  while at < to {
-    invariant total == @log[from..at].count(activity => activities.has(activity))
-
-    run = @runs[@runs.partition_point(earlier => earlier.end <= at)]
-    end = min(run.end, to)
-    if activities.has(run.activity) { total += end - at }
-    at = end
-  }
-
-  total
-}
-
-// Whether the log would end with the whole rest after `length` more minutes of one activity.
-fn Logbook.would_complete(self, rest: Rest, next: Activity, length: Length) -> Bool {
-  claim result == ends_with_rest(extended(@log, next, length), rest)
-
-  start = @size() + length - rest.length
-  start >= 0 and rest.activities.has(next) and @has_only(rest.activities, start)
-}
-
-// Whether the log has nothing but these activities from index `start` on.
-fn Logbook.has_only(self, activities: [Activity], start: Size) -> Bool {
-  claim result == every at in start..@log.size { activities.has(@log[at]) }
-
-  Activity.all.all(activity => activities.has(activity) or @last_ends[Int(activity)] <= start)
 }

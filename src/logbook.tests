@@ -1,3 +1,4 @@
+import ./rules { Rest }
 import ./split { SplitRest }
 
 const pause = Rest { name: "pause", length: 30, activities: [:off, :wait] }
