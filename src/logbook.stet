@@ -4,13 +4,15 @@ import ./minutes { Instant, Length, last_instant, longest_length }
 import ./pairing { Pairing, follows }
 import ./rules {
   Activity, Clock, Rules, TimeOff, counted, ends_with_reset, first_covered, forbids_driving,
-  is_cleared_by, last_reset, pair_of, reading, settles,
+  is_cleared_by, last_reset, pair_of, reading, room, settles,
 }
+import ./safety { a_minute_adds_only_itself, time_off_would_help, time_off_would_not_help }
 import ./schedule { extended }
+import ./split_lemmas { pairs_move_forward }
 import ./timeline { Timeline }
 
 // A clock has counted `used` minutes from index `from` of the log on.
-data Tally { from: Int = 0, used: Int = 0 }
+data Tally { from: Size = 0, used: Size = 0 }
 
 // One clock's state. It covers what's left of the time between the parts of its latest pair, and of
 // the time since. A clock with no split rest has only `since`.
@@ -81,6 +83,7 @@ pub fn Logbook.is_stopped_by(self, index: Int) -> Bool {
   claim result == forbids_driving(@log, @rules.clocks[index])
 
   // This is asked for every minute of a leg, and most of the time the clock has room to spare.
+  proof a_minute_adds_only_itself(@log, @rules.clocks[index], :drive)
   limit = @rules.clocks[index].limit
   @gauges[index].used() >= limit and @used_after(index, :drive, 1) > limit
 }
@@ -93,6 +96,19 @@ pub fn Logbook.would_be_freed_from(self, index: Int, time_off: TimeOff) -> Bool 
   claim result == is_cleared_by(@log, @rules.clocks[index], time_off)
 
   clock = @rules.clocks[index]
+  prove if is_cleared_by(@log, clock, time_off) {
+    reading(extended(@log, time_off, longest_length), clock) <= room(clock)
+  } by {
+    time_off_would_help(@log, clock, longest_length, time_off)
+  }
+
+  prove if not is_cleared_by(@log, clock, time_off) {
+    reading(extended(@log, time_off, longest_length), clock) > room(clock)
+  } by {
+    time_off_would_not_help(@log, clock, longest_length, time_off)
+    a_minute_adds_only_itself(extended(@log, time_off, longest_length), clock, :drive)
+  }
+
   driving = if clock.counts.has(:drive) { 1 } else { 0 }
   @used_after(index, time_off, longest_length) + driving <= clock.limit
 }
@@ -131,8 +147,11 @@ fn Gauge.advance(edit self, past: Timeline, clock: Clock, activity: Activity, le
   }
 
   if clock.split is some(split) {
+    proof pairs_move_forward(past.log, split, activity, length)
     pairing = @pairing.after(split, activity, end)
     @between = @between_after(past, clock, oldest, pairing)
+    prove extended(past.log, activity, length)[..start] == past.log
+    prove @between.from == first_covered(extended(past.log, activity, length), clock)
     @pairing = pairing
     oldest = max(oldest, pairing.second_end)
   }
@@ -147,6 +166,13 @@ fn Gauge.advance(edit self, past: Timeline, clock: Clock, activity: Activity, le
 // The tally between the parts of `pairing`'s pair, without any minutes before `oldest`. It's only
 // counted afresh for a new pair.
 fn Gauge.between_after(self, past: Timeline, clock: Clock, oldest: Int, pairing: Pairing) -> Tally {
+  proved require max(@pairing.second_start, pairing.second_start) <= past.log.size,
+    oldest <= 2 * longest_length
+  proved require @between.used
+    == counted(past.log, clock, @between.from, max(@between.from, @pairing.second_start))
+  claim result.from == max(max(@between.from, oldest), pairing.first_end)
+  claim result.used == counted(past.log, clock, result.from, max(result.from, pairing.second_start))
+
   from = max(max(@between.from, oldest), pairing.first_end)
   used = if from >= pairing.second_start {
     0

@@ -1,6 +1,8 @@
 // Follows a driver's progress with one split rest, without looking back through the log.
 import ./rules { Activity }
+import ./schedule { extended }
 import ./split { SplitRest, Stretch, last_pair, last_stretch, part_before, time_asleep }
+import ./split_lemmas { a_stretch_ends, a_stretch_goes_on, sleep_goes_on }
 
 // Unbroken time in the rest's activities, and the longest unbroken sleeper time in it.
 data Spell { start: Size = 0, end: Size = 0, sleep: Size = 0 }
@@ -35,6 +37,19 @@ pub fn Pairing.new() -> Pairing { Pairing {} }
 // The progress once `activity` has gone on until the log is `end` minutes long. A pair stays
 // complete for as long as its second part goes on, so only that last minute needs a look.
 pub fn Pairing.after(self, split: SplitRest, activity: Activity, end: Size) -> Pairing {
+  claim every log: List<Activity> {
+    if follows(self, log, split) and end > log.size {
+      follows(result, extended(log, activity, end - log.size), split)
+    }
+  } by {
+    sleep_goes_on(log, activity, end - log.size)
+    if split.activities.has(activity) {
+      a_stretch_goes_on(log, split, activity, end - log.size)
+    } else {
+      a_stretch_ends(log, split, activity, end - log.size)
+    }
+  }
+
   asleep_since = if activity == :sleeper { @asleep_since } else { end }
   if not split.activities.has(activity) {
     earlier = if @current.length() >= split.part { @current } else { @earlier }

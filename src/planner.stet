@@ -6,6 +6,7 @@ import ./journey {
 import ./logbook { Logbook }
 import ./minutes { Instant, Length, last_instant }
 import ./rules { Activity, TimeOff, forbids_driving, is_cleared_by }
+import ./safety { resting_keeps_the_outlook }
 import ./schedule {
   Span, Stage, after_spans, after_stages, does_its_step, driving_time, extended, is_only,
   is_planned, may_all_follow, may_follow,
@@ -288,9 +289,20 @@ fn take_rest(edit book: Logbook, time_off: TimeOff) -> Span {
       after_driving(book, left, time_off) == after_driving(old book, left, time_off)
     }
 
+    invariant every index in forced_by {
+      is_cleared_by(book.log, book.rules.clocks[index], time_off)
+    }
+
     decreases last_instant - book.now()
 
     if book.now() == last_instant { fail PlanError.past_calendar }
+    prove every clock in book.rules.clocks {
+      is_cleared_by(book.log + [time_off], clock, time_off)
+        == is_cleared_by(book.log, clock, time_off)
+    } by {
+      resting_keeps_the_outlook(book.log, clock, time_off)
+    }
+
     book.record(time_off, 1)
     length += 1
   }

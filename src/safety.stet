@@ -1,17 +1,22 @@
 // The harms that must never happen, worded as an auditor of the finished log would word them. They
 // don't mention readings, gauges or spans, so they would catch a mistake in how those are defined.
 import ./rules {
-  Activity, Clock, TimeOff, ends_with_reset, first_covered, forbids_driving, is_cleared_by,
-  last_reset, reading, settles,
+  Activity, Clock, TimeOff, counted, ends_with_reset, first_covered, forbids_driving, is_cleared_by,
+  kept_by_pair, last_reset, pair_of, reading, room, settles,
 }
 import ./schedule {
   Span, Stage, after_spans, after_stages, extended, is_legal_drive, is_planned, may_all_follow,
 }
+import ./split { ends_with_pair, last_pair, last_stretch, part_before, would_pair }
+import ./split_lemmas {
+  a_stretch_ends, a_stretch_goes_on, driving_first_adds_no_pair, earlier_time_keeps_pairs,
+  last_pair_is_a_pair, later_time_keeps_pairs, pairs_move_forward, sleep_goes_on,
+}
 
 // Take the log of a driver who follows a plan, and any stretch of it that ends with a planned
-// minute of driving, fits a clock's window, and has none of that clock's rests end in it. The
-// clock's activities in that stretch add up to no more than its limit. The stretch may begin in the
-// history.
+// minute of driving, fits a clock's window, and has none of that clock's rests or pairs end in it.
+// The clock's activities in that stretch add up to no more than its limit. The stretch may begin in
+// the history.
 pub proof fn no_stretch_is_over_a_limit(
   history: [Activity],
   began: Int,
@@ -28,6 +33,8 @@ pub proof fn no_stretch_is_over_a_limit(
   require if clock.window is some(window) { to - from <= window }
   require every end in (from + 1)..=to {
     not ends_with_reset(after_stages(history, stages)[..end], clock)
+      and not (clock.split is some(split)
+        and ends_with_pair(after_stages(history, stages)[..end], split))
   }
 
   claim after_stages(history, stages)[from..to].count(activity => clock.counts.has(activity))
@@ -36,10 +43,11 @@ pub proof fn no_stretch_is_over_a_limit(
   log = after_stages(history, stages)[..to]
   stages_are_legal(stages, history, began, clocks, time_off)
   last_reset_is_a_reset(log, clock)
+  if clock.split is some(split) { last_pair_is_a_pair(log, split) }
   prove reading(log, clock) <= clock.limit
 
   // The clock covers the whole stretch, so its reading includes all of it.
-  prove first_covered(log, clock) <= from
+  prove first_covered(log, clock) <= from and pair_of(log, clock).second_end <= from
 }
 
 // However long it lasts, an activity that none of a clock's rests lists doesn't reset it. In
@@ -56,6 +64,30 @@ pub proof fn only_listed_activities_reset(
   if length > 0 {
     only_listed_activities_reset(log, clock, activity, length - 1)
   }
+}
+
+// Nor does an activity that its split rest doesn't list complete a pair.
+pub proof fn only_listed_activities_pair(
+  log: [Activity],
+  clock: Clock,
+  activity: Activity,
+  length: Int,
+) {
+  require if clock.split is some(split) { not split.activities.has(activity) }
+  claim pair_of(extended(log, activity, length), clock) == pair_of(log, clock)
+
+  if length > 0 and clock.split is some(split) { a_stretch_ends(log, split, activity, length) }
+}
+
+// Nothing that has been dropped comes back: a minute adds no more than itself to a clock.
+pub proof fn a_minute_adds_only_itself(log: [Activity], clock: Clock, activity: Activity) {
+  claim reading(log + [activity], clock)
+    <= reading(log, clock) + if clock.counts.has(activity) { 1 } else { 0 }
+
+  later = log + [activity]
+  prove extended(log, activity, 1) == later
+  if clock.split is some(split) { pairs_move_forward(log, split, activity, 1) }
+  prove first_covered(later, clock) >= first_covered(log, clock)
 }
 
 // After driving, a pause that's shorter than all of a clock's rests doesn't reset it.
@@ -95,25 +127,59 @@ pub proof fn time_off_would_not_help(
 ) {
   require forbids_driving(log, clock), not is_cleared_by(log, clock, time_off)
   claim forbids_driving(extended(log, time_off, length), clock)
+  claim not is_cleared_by(extended(log, time_off, length), clock, time_off)
 
   if length > 0 {
     time_off_would_not_help(log, clock, length - 1, time_off)
+    resting_keeps_the_outlook(extended(log, time_off, length - 1), clock, time_off)
     a_minute_off_would_not_help(extended(log, time_off, length - 1), clock, time_off)
   }
 }
 
 // When the planner makes the driver rest for a clock, that frees them to drive, at the latest when
-// they've been off for as long as its window and each of its rests.
+// they've been off for as long as its window and each of its rests' lengths.
 pub proof fn time_off_would_help(log: [Activity], clock: Clock, length: Int, time_off: TimeOff) {
   require is_cleared_by(log, clock, time_off)
   require every rest in clock.reset_by { rest.length <= length }
   require if clock.window is some(window) { window <= length }
+  require if clock.split is some(split) {
+    max(max(split.total, split.part), split.sleeper else 0) <= length
+  }
+
   claim not forbids_driving(extended(log, time_off, length), clock)
+  claim reading(extended(log, time_off, length), clock) <= room(clock)
 
   rested = extended(log, time_off, length)
+  a_minute_adds_only_itself(extended(log, time_off, length), clock, :drive)
   ends_with_its_extension(log, time_off, length)
   if clock.reset_by.first_where(rest => rest.activities.has(time_off)) is some(rest) {
     prove ends_with_reset(rested, clock)
+  } else if clock.split is some(split) and would_pair(log, split, time_off) {
+    only_listed_activities_reset(log, clock, time_off, length)
+    a_stretch_goes_on(log, split, time_off, length)
+    sleep_goes_on(log, time_off, length)
+    prove ends_with_pair(rested, split)
+    prove rested[..log.size] == log
+    prove reading(rested, clock)
+      == if clock.window is none { kept_by_pair(log, clock, split) } else { 0 }
+  } else {
+    prove first_covered(rested, clock) >= log.size
+    prove counted(rested, clock, first_covered(rested, clock), rested.size) == 0
+  }
+}
+
+// Whether more of one time off would clear a clock doesn't change while the driver takes it.
+pub proof fn resting_keeps_the_outlook(log: [Activity], clock: Clock, time_off: TimeOff) {
+  claim is_cleared_by(log + [time_off], clock, time_off) == is_cleared_by(log, clock, time_off)
+
+  rested = log + [time_off]
+  prove rested[..log.size] == log
+  if clock.split is some(split)
+      and split.activities.has(time_off)
+      and not clock.reset_by.any(rest => rest.activities.has(time_off)) {
+    prove would_pair(rested, split, time_off) == would_pair(log, split, time_off)
+    prove last_reset(rested, clock) == last_reset(log, clock)
+    prove kept_by_pair(rested, clock, split) == kept_by_pair(log, clock, split)
   }
 }
 
@@ -132,9 +198,20 @@ pub proof fn a_settled_clock_hides_nothing(
   resets_are_kept([], history, trip, clock)
   log = history + trip
   resets_are_kept(unknown, log, [], clock)
+  if clock.split is some(split) {
+    later_time_keeps_pairs(history, trip, split)
+    earlier_time_keeps_pairs(unknown, log, split)
+  }
+
   from = first_covered(unknown + log, clock) - unknown.size
   prove from >= first_covered(log, clock)
-  prove (unknown + log)[unknown.size + from..] == log[from..]
+  pair = pair_of(unknown + log, clock)
+  start = max(from, pair.second_start - unknown.size)
+  end = max(from, pair.second_end - unknown.size)
+  prove (unknown + log)[unknown.size + from..unknown.size + start] == log[from..start]
+  prove (unknown + log)[unknown.size + end..] == log[end..]
+  prove reading(unknown + log, clock)
+    == counted(log, clock, from, start) + counted(log, clock, end, log.size)
 }
 
 // A warning is no false alarm: one more minute of driving, just before the history, would show.
@@ -143,6 +220,7 @@ pub proof fn an_unsettled_clock_may_hide_driving(history: [Activity], clock: Clo
   claim reading([Activity.drive] + history, clock) == reading(history, clock) + 1
 
   driving_first_adds_no_reset(history, clock)
+  if clock.split is some(split) { driving_first_adds_no_pair(history, split) }
 }
 
 proof fn ends_with_its_extension(log: [Activity], activity: Activity, length: Int) {
@@ -173,20 +251,46 @@ proof fn driving_first_adds_no_reset(log: [Activity], clock: Clock) {
 }
 
 proof fn a_minute_off_would_not_help(log: [Activity], clock: Clock, time_off: TimeOff) {
-  require not is_cleared_by(log, clock, time_off)
-  claim reading(log + [time_off] + [Activity.drive], clock)
-    >= reading(log + [Activity.drive], clock)
+  require forbids_driving(log, clock), not is_cleared_by(log, clock, time_off)
+  claim forbids_driving(log + [time_off], clock)
 
   sooner = log + [Activity.drive]
   rested = log + [time_off]
   later = rested + [Activity.drive]
-
-  // The minute off resets nothing. If it pushes a minute out of the window, it's counted instead.
+  prove last_reset(sooner, clock) == last_reset(log, clock)
   prove last_reset(later, clock) == last_reset(log, clock)
-  from = first_covered(sooner, clock)
-  prove sooner[from..] == log[from..] + [Activity.drive]
-  prove first_covered(later, clock) == from
-    or (first_covered(later, clock) == from + 1 and clock.counts.has(time_off))
+  prove pair_of(sooner, clock) == pair_of(log, clock)
+  prove pair_of(later, clock) == pair_of(rested, clock)
+  if clock.split is some(split) and ends_with_pair(rested, split) {
+    // What's between the parts stays, and there's no window to take it off.
+    prove would_pair(log, split, time_off) and clock.window is none
+    prove later[..log.size] == log
+    prove reading(later, clock) == kept_by_pair(log, clock, split) + clock.limit - room(clock)
+  } else {
+    // The minute off drops nothing. If it pushes a minute out of the window, it's counted instead.
+    prove pair_of(rested, clock) == pair_of(log, clock)
+    from = first_covered(sooner, clock)
+    prove first_covered(later, clock) == from
+      or (first_covered(later, clock) == from + 1 and clock.counts.has(time_off))
+    moved = first_covered(later, clock)
+    pair = pair_of(log, clock)
+    prove later[..log.size] == log and sooner[..log.size] == log
+    if from < log.size {
+      prove reading(sooner, clock)
+        == counted(log, clock, from, max(from, pair.second_start))
+          + counted(log, clock, max(from, pair.second_end), log.size)
+          + clock.limit
+          - room(clock)
+      prove reading(later, clock)
+        == counted(log, clock, moved, max(moved, pair.second_start))
+          + counted(log, clock, max(moved, pair.second_end), log.size)
+          + clock.limit
+          - room(clock)
+          + if clock.counts.has(time_off) { 1 } else { 0 }
+    }
+
+    prove reading(later, clock) >= reading(sooner, clock)
+  }
 }
 
 proof fn last_reset_is_a_reset(log: [Activity], clock: Clock) {

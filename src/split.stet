@@ -75,6 +75,7 @@ pub spec fn would_pair(log: [Activity], split: SplitRest, activity: Activity) ->
 // The latest complete pair, or an empty one at the log's start if there's none.
 pub spec fn last_pair(log: [Activity], split: SplitRest) -> Pair {
   claim 0 <= result.first_end <= result.second_start <= result.second_end <= log.size
+  claim (result.first_end > 0) == (result.second_end > 0)
 
   if log.size == 0 { return Pair { first_end: 0, second_start: 0, second_end: 0 } }
   if not ends_with_pair(log, split) { return last_pair(log[..log.size - 1], split) }
