@@ -176,21 +176,27 @@ Inserted rests are `off`, unless the trip begins `start TIME with sleeper`, whic
 These are proved of every plan, for the rules, history and steps as they were read:
 
 - No planned minute of driving ends with a clock past its limit, counting the history.
-- Each clock's figures follow the rules above. Only its own rests reset it, once they've lasted
-  their full length, and waiting never resets it unless one of those rests lists `wait`.
+- Each clock's figures follow the rules above. Only its own ordinary rests reset it, once they've
+  lasted their full length. Waiting never resets it or completes a pair unless the rest lists `wait`.
+- A split rest takes time off a clock only while a pair of that clock's own split rest is complete.
+  The clock then shows exactly what it counted between the two parts, less what an ordinary rest or
+  its window has dropped. No minute adds more than itself to a clock, so nothing dropped comes back.
 - The steps are done in order with no gaps, and the pieces of a leg add up to its driving time.
 - An inserted rest names exactly the clocks that forbid driving as it begins, and one of them
   forbids driving in each of its minutes.
+- Inserted rests and the waits of resting appointments are `sleeper` if the trip starts
+  `with sleeper`, and otherwise `off`. Without it, only a `sleeper` step puts the driver there.
 - Nothing after an appointment starts before it opens, and an appointment counts as missed exactly
   when the truck arrives after it closes.
 
 These are proved of a trip that can't be finished as written. It may still be possible with an
-earlier or longer rest, or with one of work or waiting, which the planner never inserts.
+earlier or longer rest, with the other kind of time off, or with a rest of work or waiting, which
+the planner never inserts. Here "time off" is the kind that the trip inserts, `off` or `sleeper`.
 
-- Planning ends, and it gives up exactly when a driver who drives whenever the clocks allow, and is
-  otherwise off during a leg, wouldn't finish by the end of the calendar.
+- Planning ends, and it gives up exactly when a driver who drives whenever the clocks allow, and
+  otherwise takes time off during a leg, wouldn't finish by the end of the calendar.
 - If it blames a clock, the trip does reach the time that it gives, with driving still to do. That
-  clock forbids driving then, and no amount of time off would let the driver go on.
+  clock forbids driving then, and no length of time off, in one stretch, would let the driver go on.
 - If it blames the calendar, what's left of a step wouldn't fit even with no more rests. The driver
   was only made to rest for clocks that time off does clear.
 
@@ -201,25 +207,27 @@ These are proved of the command:
   gives up.
 - Once it accepts the command line, it fails in only two other ways: with 2 if a file can't be read
   or parsed, and with 4 if writing the output fails.
-- The report has a warning for each clock whose history goes back through neither one of its rests
-  nor its window. Any other clock never reads too low, at the start of the trip or later, whatever
-  the driver did before the history.
+- The report has a warning for each clock whose history goes back through none of its ordinary
+  rests, no complete pair of its split rest, and not its whole window. Any other clock never reads
+  too low, at the start of the trip or later, whatever the driver did before the history.
 - If the history's last timed line is before the trip's start, the report ends with a warning for
   exactly the minutes between them, and the activity that the clocks counted then. The closing
   block of warnings has no others than these two kinds.
 - No rest that it accepts includes driving, and no two clocks share a name.
 - No input makes it panic. It can still run out of memory, on a schedule with millions of rows.
 
-The definitions are in src/rules.stet, src/schedule.stet and src/journey.stet, and src/safety.stet
-restates the main ones as an auditor would.
+The definitions are in src/rules.stet, src/split.stet, src/schedule.stet and src/journey.stet.
+src/safety.stet and src/split_safety.stet restate the main ones as an auditor would.
 
 The proofs stop at the text. It's only tested that the files are read as their authors meant, that
 time zones are converted correctly, and that the tables, warnings and error messages show the right
 words and figures, with no row left out. Which files and command lines are accepted is only tested
 too, including that `EST` and `MST` are the only names in the time zone database that are refused.
+So it's only tested that `with sleeper` and `resting` are read where they're written and nowhere
+else, that a clock gets the split rest that it names, and that `off` in a list brings in the sleeper.
 
 src/model.tests runs the command on generated files, and compares its exit code, its errors and all
-of its output but the padding with a slow, separate model. It draws every kind of step, labels,
-three zones, and both stale and confirmed histories, on dates that include both changes of daylight
-saving time and the calendar's end. Its limits and rests last minutes, so real lengths are left to
-the examples in the other tests.
+of its output but the padding with a slow, separate model. It draws every kind of step, split
+rests, trips with and without the sleeper, labels, three zones, and both stale and confirmed
+histories, on dates that include both changes of daylight saving time and the calendar's end. Its
+limits and rests last minutes, so real lengths are left to the examples in the other tests.

@@ -118,6 +118,21 @@ pub proof fn nothing_starts_early(
   }
 }
 
+// Unless the trip starts with the sleeper, only a step that says `sleeper` puts the driver there.
+pub proof fn no_sleeper_unless_asked(
+  history: [Activity],
+  began: Int,
+  clocks: [Clock],
+  stages: [Stage],
+  at: Int,
+) {
+  require is_planned(stages, history, began, clocks, :off), 0 <= at < stages.size
+  claim every span in stages[at].spans {
+    span.activity != :sleeper
+      or stages[at].step.task is :spend(:sleeper, _) | :rest_until(:sleeper, _)
+  }
+}
+
 // When the planner gives up on a clock, no amount of time off would have let the driver go on.
 pub proof fn time_off_would_not_help(
   log: [Activity],
