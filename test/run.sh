@@ -68,3 +68,24 @@ printf 'zone UTC\n0027-03-01 06:00 off\n' > history
 write_trip 'drive 1h'
 expect_exit 0 timeout 10 "$PROGRAM" rules history trip
 expect_text out 'stops at Mon 0027-03-01 06:00 UTC, and the 17531640:00 until the trip starts'
+
+# A century of driving can go from pair to pair, where each rest is the 5 hours that make 10 with
+# the one before it.
+cat > rules <<END
+rest split is 10h of off in two parts of 2h with 5h of sleeper
+clock driving
+  limit 11h
+  counts drive
+  reset by split
+END
+printf '%s\n' 'zone UTC' '2027-02-28 20:00 drive' '2027-03-01 01:00 sleeper' > history
+printf '%s\n' 'zone UTC' 'start 2027-03-01 06:00 with sleeper' 'drive 440000h' > trip
+expect_exit 0 "$PROGRAM" rules history trip
+rests=$(awk '/rest forced/ { seen[$5 " " $6]++ } END { for (rest in seen) print seen[rest], rest }' out)
+[ "$rests" = '79999 sleeper 5:00' ] || { echo "the rests are $rests"; exit 1; }
+
+# A rest that could never make a pair is refused at once, and isn't followed to the calendar's end.
+printf '%s\n' 'zone UTC' '2027-02-28 20:00 drive' '2027-03-01 01:00 off' > history
+write_trip 'drive 7h'
+expect_exit 3 timeout 10 "$PROGRAM" rules history trip
+expect_text err 'stops the driver at Mon 2027-03-01 12:00 UTC'
