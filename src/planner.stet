@@ -284,6 +284,7 @@ fn take_rest(edit book: Logbook, time_off: TimeOff) -> Span {
 
   var length = 0
   while forced_by.any(index => book.is_stopped_by(index)) {
+    // Each minute so far was for a clock that forbade driving, and that this rest will clear.
     invariant drives_on(book, old book, 0, time_off)
     invariant every left: Length {
       after_driving(book, left, time_off) == after_driving(old book, left, time_off)

@@ -75,8 +75,6 @@ pub proof fn only_listed_activities_pair(
 ) {
   require if clock.split is some(split) { not split.activities.has(activity) }
   claim pair_of(extended(log, activity, length), clock) == pair_of(log, clock)
-
-  if length > 0 and clock.split is some(split) { a_stretch_ends(log, split, activity, length) }
 }
 
 // Nothing that has been dropped comes back: a minute adds no more than itself to a clock.
@@ -173,12 +171,10 @@ pub proof fn time_off_would_help(log: [Activity], clock: Clock, length: Int, tim
     only_listed_activities_reset(log, clock, time_off, length)
     a_stretch_goes_on(log, split, time_off, length)
     sleep_goes_on(log, time_off, length)
-    prove ends_with_pair(rested, split)
     prove rested[..log.size] == log
     prove reading(rested, clock)
       == if clock.window is none { kept_by_pair(log, clock, split) } else { 0 }
   } else {
-    prove first_covered(rested, clock) >= log.size
     prove counted(rested, clock, first_covered(rested, clock), rested.size) == 0
   }
 }
@@ -186,16 +182,6 @@ pub proof fn time_off_would_help(log: [Activity], clock: Clock, length: Int, tim
 // Whether more of one time off would clear a clock doesn't change while the driver takes it.
 pub proof fn resting_keeps_the_outlook(log: [Activity], clock: Clock, time_off: TimeOff) {
   claim is_cleared_by(log + [time_off], clock, time_off) == is_cleared_by(log, clock, time_off)
-
-  rested = log + [time_off]
-  prove rested[..log.size] == log
-  if clock.split is some(split)
-      and split.activities.has(time_off)
-      and not clock.reset_by.any(rest => rest.activities.has(time_off)) {
-    prove would_pair(rested, split, time_off) == would_pair(log, split, time_off)
-    prove last_reset(rested, clock) == last_reset(log, clock)
-    prove kept_by_pair(rested, clock, split) == kept_by_pair(log, clock, split)
-  }
 }
 
 // A clock that gets no warning never reads too low, at the start of the trip or later on, whatever
@@ -279,7 +265,6 @@ proof fn a_minute_off_would_not_help(log: [Activity], clock: Clock, time_off: Ti
   if clock.split is some(split) and ends_with_pair(rested, split) {
     // What's between the parts stays, and there's no window to take it off.
     prove would_pair(log, split, time_off) and clock.window is none
-    prove later[..log.size] == log
     prove reading(later, clock) == kept_by_pair(log, clock, split) + clock.limit - room(clock)
   } else {
     // The minute off drops nothing. If it pushes a minute out of the window, it's counted instead.

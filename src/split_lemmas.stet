@@ -33,12 +33,7 @@ pub proof fn a_stretch_goes_on(log: [Activity], split: SplitRest, activity: Acti
   claim ends_with_pair(later, split)
     or (not ends_with_pair(log, split) and last_pair(later, split) == last_pair(log, split))
 
-  prove later[..later.size - 1] == extended(log, activity, length - 1)
-  sleep_goes_on(log, activity, length)
-  if length > 1 {
-    a_stretch_goes_on(log, split, activity, length - 1)
-    sleep_goes_on(log, activity, length - 1)
-  }
+  if length > 1 { a_stretch_goes_on(log, split, activity, length - 1) }
 }
 
 // Any other activity ends the stretch, and completes no pair.
@@ -75,11 +70,6 @@ pub proof fn pairs_move_forward(
   claim succeeds_pair(last_pair(extended(log, activity, length), split), last_pair(log, split))
 
   an_earlier_pair_is_over(log, split)
-  if split.activities.has(activity) {
-    a_stretch_goes_on(log, split, activity, length)
-  } else {
-    a_stretch_ends(log, split, activity, length)
-  }
 }
 
 pub proof fn last_pair_is_a_pair(log: [Activity], split: SplitRest) {
@@ -98,7 +88,6 @@ pub proof fn later_time_keeps_pairs(log: [Activity], later: [Activity], split: S
     sooner = later[..later.size - 1]
     later_time_keeps_pairs(log, sooner, split)
     pairs_move_forward(log + sooner, split, last, 1)
-    prove extended(log + sooner, last, 1) == log + later
   }
 }
 
@@ -119,7 +108,6 @@ pub proof fn earlier_time_keeps_pairs(earlier: [Activity], log: [Activity], spli
     sooner = log[..log.size - 1]
     earlier_time_keeps_pairs(earlier, sooner, split)
     later_time_keeps_pairs(earlier + sooner, [last], split)
-    prove earlier + sooner + [last] == earlier + log
   }
 }
 
@@ -139,7 +127,6 @@ proof fn earlier_time_keeps_parts(earlier: [Activity], log: [Activity], split: S
 
   if log.size > 0 {
     earlier_time_keeps_parts(earlier, log[..log.size - 1], split)
-    prove (earlier + log)[..earlier.size + log.size - 1] == earlier + log[..log.size - 1]
   }
 }
 
@@ -153,10 +140,7 @@ pub proof fn driving_first_adds_no_pair(log: [Activity], split: SplitRest) {
   }
 
   driving_first_adds_no_part(log, split)
-  if log.size > 0 {
-    driving_first_adds_no_pair(log[..log.size - 1], split)
-    prove ([Activity.drive] + log)[..log.size] == [Activity.drive] + log[..log.size - 1]
-  }
+  if log.size > 0 { driving_first_adds_no_pair(log[..log.size - 1], split) }
 }
 
 proof fn driving_first_adds_no_part(log: [Activity], split: SplitRest) {
@@ -167,8 +151,5 @@ proof fn driving_first_adds_no_part(log: [Activity], split: SplitRest) {
     is_a_minute_later(part_before(longer, split), part_before(log, split))
   }
 
-  if log.size > 0 {
-    driving_first_adds_no_part(log[..log.size - 1], split)
-    prove longer[..log.size] == [Activity.drive] + log[..log.size - 1]
-  }
+  if log.size > 0 { driving_first_adds_no_part(log[..log.size - 1], split) }
 }

@@ -63,12 +63,10 @@ pub proof fn only_a_pair_takes_time_off(log: [Activity], clock: Clock, activity:
   claim reading(log + [activity], clock) >= reading(log, clock) + gained - may_leave
 
   later = log + [activity]
-  prove later[..log.size] == log
   if clock.split is some(split) and ends_with_pair(later, split) {
     finds_only_real_pairs(later, split)
   }
 
-  prove pair_of(later, clock) == pair_of(log, clock)
   from = first_covered(later, clock)
   pair = pair_of(log, clock)
   prove first_covered(log, clock) <= from <= first_covered(log, clock) + may_leave
@@ -130,13 +128,8 @@ proof fn finds_every_pair(
   claim part_before(log, split).end == first_end and last_stretch(log, split).start == second
 
   last_stretch_is_whole(log, split)
-  prove last_stretch(log, split).start == second
   part_before_is_real(log, split)
   no_part_is_skipped(log, split, first, first_end)
-  found = part_before(log, split)
-  prove has_part(log, split, found.start, found.end) and found.end < second
-  prove found.start < first_end
-  prove found.end == first_end and found.start == first
   if split.sleeper is some(length) {
     sleep_is_real(log, split, length)
     earlier_sleep_is_real(log, split, length)
@@ -171,7 +164,6 @@ proof fn no_part_is_skipped(log: [Activity], split: SplitRest, start: Int, end: 
     sooner = log[..log.size - 1]
     last_stretch_is_whole(sooner, split)
     no_part_is_skipped(sooner, split, start, end)
-    prove has_part(sooner, split, start, end)
   }
 }
 
@@ -193,7 +185,6 @@ proof fn sleep_is_real(log: [Activity], split: SplitRest, length: Int) {
     sleep_is_real(sooner, split, length)
     time_asleep_is_real(log, length)
     last_stretch_is_whole(log, split)
-    sleep_is_unchanged(log, stretch.start, log.size - 1, length)
   }
 }
 
@@ -207,16 +198,5 @@ proof fn earlier_sleep_is_real(log: [Activity], split: SplitRest, length: Int) {
     sooner = log[..log.size - 1]
     sleep_is_real(sooner, split, length)
     earlier_sleep_is_real(sooner, split, length)
-    sleep_is_unchanged(log, part.start, part.end, length)
-  }
-}
-
-proof fn sleep_is_unchanged(log: [Activity], start: Int, end: Int, length: Int) {
-  require 0 <= end < log.size
-  claim has_sleep(log, start, end, length) == has_sleep(log[..log.size - 1], start, end, length)
-
-  prove every woke in (start + length)..=end {
-    has_only(log, [:sleeper], woke - length, woke)
-      == has_only(log[..log.size - 1], [:sleeper], woke - length, woke)
   }
 }
