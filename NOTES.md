@@ -37,11 +37,11 @@
 - An inserted rest continues any qualifying time just before it, so it may be shorter than the
   declared rest. If another clock fills meanwhile, that clock gets a second row.
 - A rest is recognized by what the driver did, so 34 hours off also completes any shorter rest of `off`.
-- If a clock forbids driving and no inserted rest can clear it, no schedule is printed, and no warning
-  about the history. The message names the first such clock, and the time when driving was next due,
-  which is later than when the clock filled if it did so in another step or in another clock's rest.
-  If the rest of the leg wouldn't fit in the calendar anyway, the message says that instead.
-  Its words "no time off clears it" are about the kind of time off that this trip inserts.
+- If a clock forbids driving and no inserted rest can clear it, no schedule is printed, and no
+  warning about the history. The message names the first such clock, and the time when driving was
+  next due, which is later than when the clock filled if it did so in another step or in another
+  clock's rest. Its words "no time off clears it" are about the kind that this trip inserts. If the
+  rest of the leg wouldn't fit in the calendar anyway, the message says that instead.
 - A window rolls by the minute, not at midnight, and `1d` is always 24 hours.
 - Rules are refused if they have no clock, repeat a name or a clock's line, put `drive` in a rest,
   or give a clock a window that's no longer than its limit, which could never stop anyone.

@@ -177,10 +177,10 @@ These are proved of every plan, for the rules, history and steps as they were re
 
 - No planned minute of driving ends with a clock past its limit, counting the history.
 - Each clock's figures follow the rules above. Only its own ordinary rests reset it, once they've
-  lasted their full length. Waiting never resets it or completes a pair unless the rest lists `wait`.
+  lasted their full length. Waiting resets it or completes a pair only if the rest lists `wait`.
 - A split rest takes time off a clock only while a pair of that clock's own split rest is complete.
   The clock then shows exactly what it counted between the two parts, less what an ordinary rest or
-  its window has dropped. No minute adds more than itself to a clock, so nothing dropped comes back.
+  its window has dropped. No minute adds more than itself to a clock.
 - The steps are done in order with no gaps, and the pieces of a leg add up to its driving time.
 - An inserted rest names exactly the clocks that forbid driving as it begins, and one of them
   forbids driving in each of its minutes.
@@ -224,7 +224,7 @@ time zones are converted correctly, and that the tables, warnings and error mess
 words and figures, with no row left out. Which files and command lines are accepted is only tested
 too, including that `EST` and `MST` are the only names in the time zone database that are refused.
 So it's only tested that `with sleeper` and `resting` are read where they're written and nowhere
-else, that a clock gets the split rest that it names, and that `off` in a list brings in the sleeper.
+else, that a clock gets the split rest that it names, and that a list with `off` has the sleeper.
 
 src/model.tests runs the command on generated files, and compares its exit code, its errors and all
 of its output but the padding with a slow, separate model. It draws every kind of step, split

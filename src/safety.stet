@@ -7,10 +7,10 @@ import ./rules {
 import ./schedule {
   Span, Stage, after_spans, after_stages, extended, is_legal_drive, is_planned, may_all_follow,
 }
-import ./split { ends_with_pair, last_pair, last_stretch, part_before, would_pair }
+import ./split { ends_with_pair, would_pair }
 import ./split_lemmas {
-  a_stretch_ends, a_stretch_goes_on, driving_first_adds_no_pair, earlier_time_keeps_pairs,
-  last_pair_is_a_pair, later_time_keeps_pairs, pairs_move_forward, sleep_goes_on,
+  a_stretch_goes_on, driving_first_adds_no_pair, earlier_time_keeps_pairs, last_pair_is_a_pair,
+  later_time_keeps_pairs, pairs_move_forward, sleep_goes_on,
 }
 
 // Take the log of a driver who follows a plan, and any stretch of it that ends with a planned

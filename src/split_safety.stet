@@ -3,9 +3,7 @@
 import ./rules {
   Activity, Clock, counted, ends_with_reset, first_covered, last_reset, pair_of, reading,
 }
-import ./split {
-  SplitRest, Stretch, ends_with_pair, is_part, last_stretch, part_before, time_asleep,
-}
+import ./split { SplitRest, ends_with_pair, last_stretch, part_before, time_asleep }
 
 spec fn has_only(log: [Activity], activities: [Activity], start: Int, end: Int) -> Bool {
   0 <= start <= end <= log.size and every at in start..end { activities.has(log[at]) }
