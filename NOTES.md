@@ -1,5 +1,12 @@
 # Notes
 
+## Open questions
+- What should `drive until` do when a clock forbids driving before its time? The ticket has the
+  driver drive throughout, which would break rule 1. For now the step gets forced rests as a leg
+  does, and still ends at its time, so it has less driving. It could be refused instead.
+- And if no time off clears that clock? For now the driver rests until the step's time, since no
+  driving is owed (rules 8 and 12). A leg would be refused there.
+
 ## Rules that must always hold
 1. No minute of driving that I'm given takes any clock past its limit, counting my history.
 2. An ordinary rest resets only the clocks that name it, and only once it has lasted its full length
@@ -15,9 +22,12 @@
 10. A split rest takes time off a clock only if the clock names it and a pair is complete, and never
     takes off what I did between that pair's parts.
 11. A forced rest or an appointment puts me in the sleeper only if my trip starts `with sleeper`.
+12. A step with `until` ends exactly at its time, or takes no time if that has already come.
 
 ## Other rules
 - A full clock stops only driving. Work and waiting go on, and may take it past its limit.
+- A rest in a `drive until` step stops at the step's time, even if it has cleared nothing yet. Work
+  or waiting may then break it, and driving that comes straight after gets the remainder in a new row.
 - An inserted rest is as late and as short as the rules allow, even where an earlier or longer one
   would arrive sooner or save the trip from refusal. The dispatcher can write that one into the trip.
 - Only time off is inserted, never work or waiting. So a clock that only a load check
@@ -37,11 +47,11 @@
 - An inserted rest continues any qualifying time just before it, so it may be shorter than the
   declared rest. If another clock fills meanwhile, that clock gets a second row.
 - A rest is recognized by what the driver did, so 34 hours off also completes any shorter rest of `off`.
-- If a clock forbids driving and no inserted rest can clear it, no schedule is printed, and no
-  warning about the history. The message names the first such clock, and the time when driving was
-  next due, which is later than when the clock filled if it did so in another step or in another
-  clock's rest. Its words "no time off clears it" are about the kind that this trip inserts. If the
-  rest of the leg wouldn't fit in the calendar anyway, the message says that instead.
+- If a clock forbids driving in a leg (`drive LENGTH`) and no inserted rest can clear it, no schedule
+  is printed, and no warning about the history. The message names the first such clock, and the time
+  when driving was next due, which is later than when the clock filled if it did so in another step
+  or in another clock's rest. Its words "no time off clears it" are about the kind that this trip
+  inserts. If the rest of the leg wouldn't fit in the calendar anyway, the message says that instead.
 - A window rolls by the minute, not at midnight, and `1d` is always 24 hours.
 - Rules are refused if they have no clock, repeat a name or a clock's line, put `drive` in a rest,
   or give a clock a window that's no longer than its limit, which could never stop anyone.
@@ -54,5 +64,6 @@
   even in a comment or a label.
 - A local time that daylight saving skips or repeats is refused.
 - Times run from 0000-01-02 to the start of 9999-12-31, in UTC. There's no other limit on a trip's
-  length. Legs and their forced rests take a few seconds for each century that they cover, and each
-  row takes about 0.6 KB. The length of a history's line or of any other step costs nothing.
+  length. Legs, `drive until` steps and their forced rests take a few seconds for each century that
+  they cover, and each row takes about 0.6 KB. The length of a history's line or of any other step
+  costs nothing.
