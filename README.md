@@ -163,6 +163,7 @@ The schedule is shown in the zone of `start`. Any step may end with a label in q
 | `drive LENGTH` | A leg, which is interrupted by rests as needed. |
 | `work LENGTH`, `wait LENGTH`, `off LENGTH`, `sleeper LENGTH` | That activity, in one piece. |
 | `off until TIME`, `sleeper until TIME` | That activity, unless that time has passed. Use it to rest before an appointment. |
+| `work until TIME`, `wait until TIME` | The same, for work or waiting that's known by when it ends. |
 | `appointment from TIME to TIME` | Wait until the first time. Arriving after the second misses it. |
 | `appointment at TIME` | The same, with one time for both. |
 | `appointment by TIME` | A deadline, with no waiting. |

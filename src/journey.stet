@@ -45,7 +45,7 @@ pub spec fn after_task(
   match task {
     :spend(:drive, length) => after_leg(log, length, began, clocks, time_off)
     :spend(activity, length) => extended(log, activity, length)
-    :rest_until(activity, end) => extended(log, activity, end - now)
+    :spend_until(activity, end) => extended(log, activity, end - now)
     :appointment(slot) => {
       length = if slot.opens is some(opens) { opens - now } else { 0 }
       extended(log, if slot.is_resting { time_off } else { :wait }, length)

@@ -629,3 +629,116 @@ test "the example of a split rest keeps its appointments" with scenarios {
     stdout: sleeper_schedule,
   })
 }
+
+const daily_rules = """
+  rest break is 30m of off, wait, work
+  rest overnight is 10h of off
+  clock stint
+    limit 8h
+    counts drive
+    reset by break
+  clock driving
+    limit 11h
+    counts drive
+    reset by overnight
+  clock shift
+    limit 14h
+    counts drive, work, wait, off
+    reset by overnight
+  """
+
+const overnight_off = "zone UTC\n2027-02-28 19:00 off\n2027-03-01 06:00 off"
+
+test "loading until a set time fills the shift, and is no appointment" with scenarios {
+  trip = """
+    zone UTC
+    start 2027-03-01 06:00
+    drive 2h "to the dock"
+    appointment from 2027-03-01 09:00 to 2027-03-01 10:00 "pickup"
+    work until 2027-03-01 14:00 "loading"
+    drive 8h "to the drop"
+    appointment by 2027-03-02 09:00 "drop"
+    """
+
+  stdout = """
+    Time                      Activity  Length  stint  driving  shift  Note
+    Limits                                       8:00    11:00  14:00
+    Before the trip                              0:00     0:00   0:00
+    Mon 2027-03-01 06:00 UTC  drive       2:00   2:00     2:00   2:00  to the dock
+    Mon 2027-03-01 08:00 UTC  wait        1:00   0:00     2:00   3:00  pickup
+    Mon 2027-03-01 09:00 UTC  work        5:00   0:00     2:00   8:00  loading
+    Mon 2027-03-01 14:00 UTC  drive       6:00   6:00     8:00  14:00  to the drop
+    Mon 2027-03-01 20:00 UTC  off        10:00   0:00     0:00   0:00  rest forced by shift
+    Tue 2027-03-02 06:00 UTC  drive       2:00   2:00     2:00   2:00  to the drop
+    Tue 2027-03-02 08:00 UTC  end
+
+    Appointment  Due by                    Arrival                   Result
+    pickup       Mon 2027-03-01 10:00 UTC  Mon 2027-03-01 08:00 UTC  kept
+    drop         Tue 2027-03-02 09:00 UTC  Tue 2027-03-02 08:00 UTC  kept
+
+    """
+
+  expect_answer(daily_rules, overnight_off, trip, CommandResult { stdout })
+}
+
+test "a wait until the gate opens is no night's rest" with scenarios {
+  trip = """
+    zone UTC
+    start 2027-03-01 06:00
+    drive 8h "to the gate"
+    wait until 2027-03-02 06:00 "gate"
+    drive 1h "to the yard"
+    """
+
+  stdout = """
+    Time                      Activity  Length  stint  driving  shift  Note
+    Limits                                       8:00    11:00  14:00
+    Before the trip                              0:00     0:00   0:00
+    Mon 2027-03-01 06:00 UTC  drive       8:00   8:00     8:00   8:00  to the gate
+    Mon 2027-03-01 14:00 UTC  wait       16:00   0:00     8:00  24:00  gate
+    Tue 2027-03-02 06:00 UTC  off        10:00   0:00     0:00   0:00  rest forced by shift
+    Tue 2027-03-02 16:00 UTC  drive       1:00   1:00     1:00   1:00  to the yard
+    Tue 2027-03-02 17:00 UTC  end
+
+    """
+
+  expect_answer(daily_rules, overnight_off, trip, CommandResult { stdout })
+}
+
+test "work until a set time can make the truck late" with scenarios {
+  trip = """
+    zone UTC
+    start 2027-03-01 06:00
+    drive 12h "to the dock"
+    work until 2027-03-02 18:00 "unloading"
+    appointment by 2027-03-02 17:30 "release"
+    """
+
+  stdout = """
+    Time                      Activity  Length  stint  driving  shift  Note
+    Limits                                       8:00    11:00  14:00
+    Before the trip                              0:00     0:00   0:00
+    Mon 2027-03-01 06:00 UTC  drive       8:00   8:00     8:00   8:00  to the dock
+    Mon 2027-03-01 14:00 UTC  off         0:30   0:00     8:00   8:30  rest forced by stint
+    Mon 2027-03-01 14:30 UTC  drive       3:00   3:00    11:00  11:30  to the dock
+    Mon 2027-03-01 17:30 UTC  off        10:00   0:00     0:00   0:00  rest forced by driving
+    Tue 2027-03-02 03:30 UTC  drive       1:00   1:00     1:00   1:00  to the dock
+    Tue 2027-03-02 04:30 UTC  work       13:30   0:00     1:00  14:30  unloading
+    Tue 2027-03-02 18:00 UTC  end
+
+    Appointment  Due by                    Arrival                   Result
+    release      Tue 2027-03-02 17:30 UTC  Tue 2027-03-02 18:00 UTC  MISSED by 0:30
+
+    """
+
+  expect_answer(daily_rules, overnight_off, trip, CommandResult { exit_code: 1, stdout })
+}
+
+test "a wait until a set time can't say resting" with scenarios {
+  expect_answer(
+    daily_rules,
+    overnight_off,
+    "zone America/Chicago\nstart 2027-03-01 06:00\nwait until 2027-03-01 09:00 resting \"gate\"",
+    refusal(2, "trip:3: expected the end of the line, but found `resting \"gate\"`"),
+  )
+}

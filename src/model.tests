@@ -56,6 +56,8 @@ type Kind =
   | spend(Doing)
   | off_until
   | sleeper_until
+  | work_until
+  | wait_until
   | appointment_from
   | appointment_at
   | appointment_by
@@ -185,6 +187,8 @@ fn World.trip_text(self) -> Text {
       :spend(doing) => "{doing.name} {step.length}m"
       :off_until => "off until {opens}"
       :sleeper_until => "sleeper until {opens}"
+      :work_until => "work until {opens}"
+      :wait_until => "wait until {opens}"
       :appointment_from => "appointment from {opens} to {@stamp(place, step.closes())}"
       :appointment_at => "appointment at {opens}"
       :appointment_by => "appointment by {opens}"
@@ -370,6 +374,8 @@ fn World.schedule(self) -> CommandResult {
       :spend(doing) => @stay(edit log, doing, now + step.length, label)
       :off_until => @stay(edit log, :off, step.opens(), label)
       :sleeper_until => @stay(edit log, :sleeper, step.opens(), label)
+      :work_until => @stay(edit log, :work, step.opens(), label)
+      :wait_until => @stay(edit log, :wait, step.opens(), label)
       :appointment_from | :appointment_at =>
         @stay(edit log, if step.is_resting { @time_off() } else { :wait }, step.opens(), label)
       :appointment_by => []

@@ -143,7 +143,7 @@ fn carry_out(edit book: Logbook, step: Step, time_off: TimeOff) -> Stage {
   spans = match step.task {
     :spend(:drive, length) => drive_leg(edit book, length, time_off)
     :spend(activity, length) => stay_until(edit book, activity, start + length)
-    :rest_until(activity, end) => stay_until(edit book, activity, end)
+    :spend_until(activity, end) => stay_until(edit book, activity, end)
     :appointment(slot) =>
       stay_until(edit book, if slot.is_resting { time_off } else { :wait }, slot.opens else start)
   }

@@ -137,7 +137,7 @@ test "a wait shortens the next rest only if the rest lists waiting" {
 }
 
 test "time off until a set time is skipped if that has passed" {
-  expect outline([stint], [:spend(:drive, hour), :rest_until(:off, 100), :rest_until(:off, 99)])
+  expect outline([stint], [:spend(:drive, hour), :spend_until(:off, 100), :spend_until(:off, 99)])
     == "drive 1:00, off 0:40"
 }
 
@@ -278,7 +278,7 @@ fn Sketch.figures(self, unit: Int) -> List<Int> {
   }
 
   opens = start + @opens * unit
-  var tasks: List<Task> = [:rest_until(:off, start + @off_until * unit), appointment(opens, opens)]
+  var tasks: List<Task> = [:spend_until(:off, start + @off_until * unit), appointment(opens, opens)]
   for (stay, length) in @stays { tasks.push(:spend(activity_of(stay), length * unit)) }
 
   var book = replay(Rules { clocks: [clock] }, changes, start)

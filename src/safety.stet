@@ -127,7 +127,7 @@ pub proof fn no_sleeper_unless_asked(
   require is_planned(stages, history, began, clocks, :off), 0 <= at < stages.size
   claim every span in stages[at].spans {
     span.activity != :sleeper
-      or stages[at].step.task is :spend(:sleeper, _) | :rest_until(:sleeper, _)
+      or stages[at].step.task is :spend(:sleeper, _) | :spend_until(:sleeper, _)
   }
 }
 

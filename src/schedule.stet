@@ -124,7 +124,7 @@ pub spec fn does_its_step(stage: Stage, time_off: TimeOff) -> Bool {
     :spend(:drive, length) => driving_time(stage.spans) == length
       and every span in stage.spans { span.activity == :drive or not span.forced_by.is_empty() }
     :spend(activity, length) => is_only(stage.spans, activity, length)
-    :rest_until(activity, end) => is_only(stage.spans, activity, end - stage.start)
+    :spend_until(activity, end) => is_only(stage.spans, activity, end - stage.start)
     :appointment(slot) => {
       length = (slot.opens else stage.start) - stage.start
       is_only(stage.spans, if slot.is_resting { time_off } else { :wait }, length)

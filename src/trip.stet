@@ -9,7 +9,7 @@ pub data Appointment { opens: Instant?, closes: Instant, is_resting: Bool = fals
 
 pub type Task =
   | spend(Activity, Length)  // If the activity is driving, this is a leg.
-  | rest_until(TimeOff, Instant)
+  | spend_until(Activity, Instant)
   | appointment(Appointment)
 
 pub data Step { task: Task, label: Text = "" }

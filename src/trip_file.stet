@@ -1,7 +1,7 @@
 // Reads the dispatcher's trip script.
 import zone { Zone }
 import ./local_time { read_instant, read_zone }
-import ./rules { TimeOff }
+import ./rules { Activity }
 import ./source { Line, SourceError }
 import ./trip { Appointment, Step, Task, Trip }
 
@@ -37,10 +37,10 @@ fn read_task(edit line: Line, current: Zone?) -> Task {
   keyword = line.word()
   match keyword {
     "drive" => :spend(:drive, line.length())
-    "work" => :spend(:work, line.length())
-    "wait" => :spend(:wait, line.length())
-    "off" => read_time_off(:off, edit line, current)
-    "sleeper" => read_time_off(:sleeper, edit line, current)
+    "work" => read_spending(:work, edit line, current)
+    "wait" => read_spending(:wait, edit line, current)
+    "off" => read_spending(:off, edit line, current)
+    "sleeper" => read_spending(:sleeper, edit line, current)
     "appointment" => :appointment(read_appointment(edit line, current))
     else => fail line.expected(
       "`drive`, `work`, `wait`, `off`, `sleeper`, `appointment` or `zone`",
@@ -49,9 +49,9 @@ fn read_task(edit line: Line, current: Zone?) -> Task {
   }
 }
 
-fn read_time_off(activity: TimeOff, edit line: Line, current: Zone?) -> Task {
+fn read_spending(activity: Activity, edit line: Line, current: Zone?) -> Task {
   if line.accept("until") {
-    :rest_until(activity, read_instant(edit line, current))
+    :spend_until(activity, read_instant(edit line, current))
   } else {
     :spend(activity, line.length())
   }

@@ -11,7 +11,9 @@ test "reads every kind of step" {
     start 1970-01-01 01:00
     work 15m "Dock #4, Québec"  # A comment.
     drive 10h30m
+    work until 1970-01-01 14:00 "Loading"
     wait 1h
+    wait until 1970-01-01 16:00
     off 2h
     off until 1970-01-02 00:00 "Motel"
     sleeper 7h
@@ -26,11 +28,13 @@ test "reads every kind of step" {
   expect trip.steps == [
     Step { task: :spend(:work, 15), label: "Dock #4, Québec" },
     Step { task: :spend(:drive, 630) },
+    Step { task: :spend_until(:work, 840), label: "Loading" },
     Step { task: :spend(:wait, 60) },
+    Step { task: :spend_until(:wait, 960) },
     Step { task: :spend(:off, 120) },
-    Step { task: :rest_until(:off, 1440), label: "Motel" },
+    Step { task: :spend_until(:off, 1440), label: "Motel" },
     Step { task: :spend(:sleeper, 420) },
-    Step { task: :rest_until(:sleeper, 2880), label: "Rest area" },
+    Step { task: :spend_until(:sleeper, 2880), label: "Rest area" },
     Step { task: :appointment(Appointment { opens: 120, closes: 120 }) },
     Step { task: :appointment(Appointment { opens: none, closes: 180 }) },
     Step { task: :appointment(Appointment { opens: 600, closes: 660 }) },
@@ -57,6 +61,18 @@ test "an appointment with a wait may say resting, before its label" {
     == "3: expected the end of the line, but found `resting`"
   expect mistake("{heading}\nappointment by {time} resting \"drop\"")
     == "3: `appointment by` has no wait to rest in"
+}
+
+test "a slip after until is refused as it is for time off" {
+  step = "{heading}\nzone America/Chicago\n{each("off", "sleeper", "work", "wait")} until"
+  expect mistake(step) == "4: expected a date such as 2027-03-01"
+  expect mistake("{step} 14:00") == "4: expected a date such as 2027-03-01, but found `14:00`"
+  expect mistake("{step} 2027-03-01") == "4: expected a time of day such as 06:30"
+  expect mistake("{step} 2027-03-14 02:30") == "4: this zone skips that time"
+  expect mistake("{step} 2027-11-07 01:30").starts_with("4: that time comes twice")
+  expect mistake("{step} 9999-12-31 00:00") == "4: that time is outside the calendar"
+  expect mistake("{step} 2027-03-01 14:00 resting")
+    == "4: expected the end of the line, but found `resting`"
 }
 
 test "a trip begins with its zone and its start" {
