@@ -107,6 +107,13 @@ spec fn has_time_for(book: Logbook, driving: Int, time_off: TimeOff) -> Bool {
   fits_calendar(after_driving(book, driving, time_off), book.began)
 }
 
+// Whether time off would clear each clock that forbids driving.
+spec fn would_rest_help(book: Logbook, time_off: TimeOff) -> Bool {
+  every clock in book.rules.clocks {
+    if forbids_driving(book.log, clock) { is_cleared_by(book.log, clock, time_off) }
+  }
+}
+
 // Whether the log ends at `at`, with the named clock full, and no time off able to clear it.
 spec fn is_stuck(book: Logbook, name: Str, at: Int, time_off: TimeOff) -> Bool {
   at == book.now() and any clock in book.rules.clocks {
@@ -207,7 +214,8 @@ fn drive_leg(edit book: Logbook, length: Length, time_off: TimeOff) -> List<Span
     span = if may_drive(book) {
       drive_piece(edit book, left, time_off)
     } else {
-      take_rest(edit book, time_off)
+      check_not_stuck(book, time_off)
+      take_rest(edit book, last_instant, time_off)
     }
 
     if span.activity == :drive { left -= span.length }
@@ -250,53 +258,56 @@ fn drive_piece(edit book: Logbook, most: Length, time_off: TimeOff) -> Span {
   Span { activity: :drive, start, length, forced_by: [], readings: book.readings() }
 }
 
-// Rests until the clocks that forbid driving now no longer do. A clock that counts time off may
-// fill up meanwhile. It then forces a span of its own, so the schedule shows what each clock costs.
-fn take_rest(edit book: Logbook, time_off: TimeOff) -> Span {
-  require not may_drive(book)
-  claim drives_on(book, old book, 0, time_off)
+// Gives up on a leg if a clock forbids driving, and time off can't change that.
+fn check_not_stuck(book: Logbook, time_off: TimeOff) {
+  claim succeeds == would_rest_help(book, time_off)
   claim if fails {
     every left: Length { not has_time_for(book, left, time_off) }
   }
 
-  claim if fails :past_calendar { book.now() == last_instant }
+  claim never (fails :past_calendar)
   claim if fails :stuck(name, at) { is_stuck(book, name, at, time_off) }
-  claim if succeeds {
-    adds_span(book, old book, result, time_off) and not result.forced_by.is_empty()
-  }
 
+  for index, clock in book.rules.clocks {
+    if book.is_stopped_by(index) and not book.would_be_freed_from(index, time_off) {
+      prove every left: Length { not has_time_for(book, left, time_off) } by {
+        journey.a_stuck_leg_overruns(book.log, left, book.began, book.rules.clocks, clock, time_off)
+      }
+
+      fail PlanError.stuck(clock.name, book.now())
+    }
+  }
+}
+
+// Rests until `end`, or until the clocks that forbid driving now no longer do. A clock that counts
+// time off may fill up meanwhile. It then forces a span of its own, so the schedule shows what each
+// clock costs.
+fn take_rest(edit book: Logbook, end: Instant, time_off: TimeOff) -> Span {
+  require not may_drive(book), book.now() < end
+  claim adds_span(book, old book, result, time_off)
+    and not result.forced_by.is_empty()
+    and book.now() <= end
+  claim if would_rest_help(old book, time_off) { drives_on(book, old book, 0, time_off) }
   claim every left: Length {
     after_driving(book, left, time_off) == after_driving(old book, left, time_off)
   }
 
   start = book.now()
   forced_by = stopping_clocks(book)
-  for index in forced_by {
-    clock = book.rules.clocks[index]
-    if not book.would_be_freed_from(index, time_off) {
-      prove every left: Length { not has_time_for(book, left, time_off) } by {
-        journey.a_stuck_leg_overruns(book.log, left, book.began, book.rules.clocks, clock, time_off)
-      }
-
-      fail PlanError.stuck(clock.name, start)
-    }
-  }
-
   var length = 0
-  while forced_by.any(index => book.is_stopped_by(index)) {
-    // Each minute so far was for a clock that forbade driving, and that this rest will clear.
-    invariant drives_on(book, old book, 0, time_off)
+  while book.now() < end and forced_by.any(index => book.is_stopped_by(index)) {
     invariant every left: Length {
       after_driving(book, left, time_off) == after_driving(old book, left, time_off)
     }
 
-    invariant every index in forced_by {
-      is_cleared_by(book.log, book.rules.clocks[index], time_off)
+    // In a leg, each minute so far was for a clock that forbade driving and that this rest clears.
+    invariant if would_rest_help(old book, time_off) {
+      drives_on(book, old book, 0, time_off)
+        and every index in forced_by { is_cleared_by(book.log, book.rules.clocks[index], time_off) }
     }
 
-    decreases last_instant - book.now()
+    decreases end - book.now()
 
-    if book.now() == last_instant { fail PlanError.past_calendar }
     prove every clock in book.rules.clocks {
       is_cleared_by(book.log + [time_off], clock, time_off)
         == is_cleared_by(book.log, clock, time_off)
