@@ -164,9 +164,19 @@ The schedule is shown in the zone of `start`. Any step may end with a label in q
 | `work LENGTH`, `wait LENGTH`, `off LENGTH`, `sleeper LENGTH` | That activity, in one piece. |
 | `off until TIME`, `sleeper until TIME` | That activity, unless that time has passed. Use it to rest before an appointment. |
 | `work until TIME`, `wait until TIME` | The same, for work or waiting that's known by when it ends. |
+| `drive until TIME` | Driving until that time, unless it has passed, with rests as needed. |
 | `appointment from TIME to TIME` | Wait until the first time. Arriving after the second misses it. |
 | `appointment at TIME` | The same, with one time for both. |
 | `appointment by TIME` | A deadline, with no waiting. |
+
+A step with `until` ends exactly at its time. If that has already come, the step takes no time and
+has no row. It isn't an appointment, so nothing is missed.
+
+`drive until` has no distance to cover, so a leg to a destination should still be written with its
+length. It suits shuttling trailers around a plant. Whenever a clock forbids driving, the driver
+rests, and that comes out of the step's time. A rest that's under way at that time stops there, even
+if it has cleared nothing. If no time off would clear the clock, the driver rests until that time,
+and the trip is refused only if a later leg can't be driven.
 
 Inserted rests are `off`, unless the trip begins `start TIME with sleeper`, which makes them all
 `sleeper`. Written steps keep their own activity. An `appointment at` or `appointment from` may add

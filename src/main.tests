@@ -742,3 +742,126 @@ test "a wait until a set time can't say resting" with scenarios {
     refusal(2, "trip:3: expected the end of the line, but found `resting \"gate\"`"),
   )
 }
+
+test "shuttles until a set time fill the clocks for the leg after them" with scenarios {
+  trip = """
+    zone UTC
+    start 2027-03-01 06:00 with sleeper
+    drive until 2027-03-01 11:20 "shuttles"
+    work 15m "hook up"
+    drive 7h "to the drop"
+    """
+
+  stdout = """
+    Time                      Activity  Length  stint  driving  shift  Note
+    Limits                                       8:00    11:00  14:00
+    Before the trip                              0:00     0:00   0:00
+    Mon 2027-03-01 06:00 UTC  drive       5:20   5:20     5:20   5:20  shuttles
+    Mon 2027-03-01 11:20 UTC  work        0:15   5:20     5:20   5:35  hook up
+    Mon 2027-03-01 11:35 UTC  drive       2:40   8:00     8:00   8:15  to the drop
+    Mon 2027-03-01 14:15 UTC  sleeper     0:30   0:00     8:00   8:45  rest forced by stint
+    Mon 2027-03-01 14:45 UTC  drive       3:00   3:00    11:00  11:45  to the drop
+    Mon 2027-03-01 17:45 UTC  sleeper    10:00   0:00     0:00   0:00  rest forced by driving
+    Tue 2027-03-02 03:45 UTC  drive       1:20   1:20     1:20   1:20  to the drop
+    Tue 2027-03-02 05:05 UTC  end
+
+    """
+
+  expect_answer(daily_rules, overnight_off, trip, CommandResult { stdout })
+}
+
+test "a step whose time has come takes no time, and has no row" with scenarios {
+  trip = """
+    zone UTC
+    start 2027-03-01 06:00
+    drive 3h
+    work until 2027-03-01 09:00 "just come"
+    wait until 2027-03-01 08:59 "passed"
+    drive until 2027-03-01 05:00 "before the start"
+    drive until 2027-03-01 09:00
+    drive until 2027-03-01 09:01 "one minute"
+    appointment by 2027-03-01 09:01 "drop"
+    """
+
+  stdout = """
+    Time                      Activity  Length  stint  driving  shift  Note
+    Limits                                       8:00    11:00  14:00
+    Before the trip                              0:00     0:00   0:00
+    Mon 2027-03-01 06:00 UTC  drive       3:00   3:00     3:00   3:00
+    Mon 2027-03-01 09:00 UTC  drive       0:01   3:01     3:01   3:01  one minute
+    Mon 2027-03-01 09:01 UTC  end
+
+    Appointment  Due by                    Arrival                   Result
+    drop         Mon 2027-03-01 09:01 UTC  Mon 2027-03-01 09:01 UTC  kept
+
+    """
+
+  expect_answer(daily_rules, overnight_off, trip, CommandResult { stdout })
+}
+
+test "a set time is in its own zone, and the minutes until it are real ones" with scenarios {
+  trip = """
+    zone America/Chicago
+    start 2027-03-14 00:00
+    work until 2027-03-14 04:00 "loading"
+    zone America/Denver
+    drive until 2027-03-14 06:00 "shuttles"
+    wait until 2027-03-14 06:45
+    """
+
+  stdout = """
+    Time                      Activity  Length  stint  driving  shift  Note
+    Limits                                       8:00    11:00  14:00
+    Before the trip                              0:00     0:00   0:00
+    Sun 2027-03-14 00:00 CST  work        3:00   0:00     0:00   3:00  loading
+    Sun 2027-03-14 04:00 CDT  drive       3:00   3:00     3:00   6:00  shuttles
+    Sun 2027-03-14 07:00 CDT  wait        0:45   0:00     3:00   6:45
+    Sun 2027-03-14 07:45 CDT  end
+
+    """
+
+  expect_answer(
+    daily_rules,
+    "zone UTC\n2027-03-13 19:00 off\n2027-03-14 06:00 off",
+    trip,
+    CommandResult { stdout },
+  )
+}
+
+test "a set time that daylight saving skips is refused" with scenarios {
+  expect_answer(
+    daily_rules,
+    overnight_off,
+    "zone America/Chicago\nstart 2027-03-01 06:00\ndrive until 2027-03-14 02:30",
+    refusal(2, "trip:3: this zone skips that time"),
+  )
+}
+
+test "shuttles stop for the clocks, and end on time in the middle of a rest" with scenarios {
+  trip = """
+    zone UTC
+    start 2027-03-01 06:00
+    drive until 2027-03-01 19:00 "shuttles"
+    appointment by 2027-03-01 19:00 "release"
+    drive 1h "to the drop"
+    """
+
+  stdout = """
+    Time                      Activity  Length  stint  driving  shift  Note
+    Limits                                       8:00    11:00  14:00
+    Before the trip                              0:00     0:00   0:00
+    Mon 2027-03-01 06:00 UTC  drive       8:00   8:00     8:00   8:00  shuttles
+    Mon 2027-03-01 14:00 UTC  off         0:30   0:00     8:00   8:30  rest forced by stint
+    Mon 2027-03-01 14:30 UTC  drive       3:00   3:00    11:00  11:30  shuttles
+    Mon 2027-03-01 17:30 UTC  off         1:30   0:00    11:00  13:00  rest forced by driving
+    Mon 2027-03-01 19:00 UTC  off         8:30   0:00     0:00   0:00  rest forced by driving
+    Tue 2027-03-02 03:30 UTC  drive       1:00   1:00     1:00   1:00  to the drop
+    Tue 2027-03-02 04:30 UTC  end
+
+    Appointment  Due by                    Arrival                   Result
+    release      Mon 2027-03-01 19:00 UTC  Mon 2027-03-01 19:00 UTC  kept
+
+    """
+
+  expect_answer(daily_rules, overnight_off, trip, CommandResult { stdout })
+}

@@ -58,6 +58,7 @@ type Kind =
   | sleeper_until
   | work_until
   | wait_until
+  | drive_until
   | appointment_from
   | appointment_at
   | appointment_by
@@ -189,6 +190,7 @@ fn World.trip_text(self) -> Text {
       :sleeper_until => "sleeper until {opens}"
       :work_until => "work until {opens}"
       :wait_until => "wait until {opens}"
+      :drive_until => "drive until {opens}"
       :appointment_from => "appointment from {opens} to {@stamp(place, step.closes())}"
       :appointment_at => "appointment at {opens}"
       :appointment_by => "appointment by {opens}"
@@ -323,6 +325,23 @@ fn World.drive(self, edit log: List<Doing>, length: Int, label: Str) -> List<Tex
   rows
 }
 
+// Settles each minute up to `end` by itself. A row ends once its reason for being no longer holds.
+fn World.shuttle(self, edit log: List<Doing>, end: Int, label: Str) -> List<Text> {
+  var rows = List<Text>(), start = log.size
+  while log.size < end {
+    log.push(if @objectors(log).is_empty() { :drive } else { @time_off() })
+    (causes, next) = (@objectors(log[..start]), @objectors(log))
+    goes_on = if causes.is_empty() { next.is_empty() } else { next.any(name => causes.has(name)) }
+    if goes_on and log.size < end { continue }
+
+    note = if causes.is_empty() { label } else { "rest forced by {causes.join(", ")}" }
+    rows.push(@row(log, start, note))
+    start = log.size
+  }
+
+  rows
+}
+
 fn World.stay(self, edit log: List<Doing>, doing: Doing, end: Int, label: Str) -> List<Text> {
   @check_calendar(end)
   start = log.size
@@ -376,6 +395,7 @@ fn World.schedule(self) -> CommandResult {
       :sleeper_until => @stay(edit log, :sleeper, step.opens(), label)
       :work_until => @stay(edit log, :work, step.opens(), label)
       :wait_until => @stay(edit log, :wait, step.opens(), label)
+      :drive_until => @shuttle(edit log, step.opens(), label)
       :appointment_from | :appointment_at =>
         @stay(edit log, if step.is_resting { @time_off() } else { :wait }, step.opens(), label)
       :appointment_by => []

@@ -1,4 +1,4 @@
-// Carries out a trip. A leg goes a minute at a time, driving whenever every clock allows it.
+// Carries out a trip. Driving goes a minute at a time, whenever every clock allows it.
 import ./journey {
   after_leg, after_steps, after_task, allows_driving, driven_since, fits_calendar, is_mid_leg,
   is_out_of_time, is_under_way,
@@ -150,6 +150,7 @@ fn carry_out(edit book: Logbook, step: Step, time_off: TimeOff) -> Stage {
   spans = match step.task {
     :spend(:drive, length) => drive_leg(edit book, length, time_off)
     :spend(activity, length) => stay_until(edit book, activity, start + length)
+    :spend_until(:drive, end) => drive_until(edit book, end, time_off)
     :spend_until(activity, end) => stay_until(edit book, activity, end)
     :appointment(slot) =>
       stay_until(edit book, if slot.is_resting { time_off } else { :wait }, slot.opens else start)
@@ -219,6 +220,23 @@ fn drive_leg(edit book: Logbook, length: Length, time_off: TimeOff) -> List<Span
     }
 
     if span.activity == :drive { left -= span.length }
+    spans.push(span)
+  }
+
+  spans
+}
+
+// Drives whenever the clocks allow it, until `end`. There's no distance to cover, so rests don't
+// make this any longer, and a clock that they can't clear doesn't stop the trip.
+fn drive_until(edit book: Logbook, end: Instant, time_off: TimeOff) -> List<Span> {
+  var spans = List<Span>()
+  while book.now() < end {
+    span = if may_drive(book) {
+      drive_piece(edit book, end - book.now(), time_off)
+    } else {
+      take_rest(edit book, end, time_off)
+    }
+
     spans.push(span)
   }
 

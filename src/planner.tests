@@ -141,6 +141,36 @@ test "time off until a set time is skipped if that has passed" {
     == "drive 1:00, off 0:40"
 }
 
+test "driving until a set time gets the rests that a leg would, and still ends then" {
+  expect outline([stint], [:spend_until(:drive, 8 * hour)]) == "drive 8:00"
+  expect outline([stint], [:spend_until(:drive, 510)]) == "drive 8:00, off 0:30 stint"
+  expect outline([stint], [:spend_until(:drive, 511)]) == "drive 8:00, off 0:30 stint, drive 0:01"
+  expect outline([stint, daily], [:spend_until(:drive, 24 * hour)])
+    == "drive 8:00, off 0:30 stint, drive 3:00, off 10:00 daily, drive 2:30"
+  expect outline([shift], [:spend(:work, 15 * hour), :spend_until(:drive, 16 * hour)], :sleeper)
+    == "work 15:00, sleeper 1:00 shift"
+}
+
+test "a rest that's cut short by a set time resets nothing, unless it goes on unbroken" {
+  shuttles = Task.spend_until(:drive, 12 * hour)
+  expect outline([daily], [shuttles, :spend(:drive, 1)])
+    == "drive 11:00, off 1:00 daily, off 9:00 daily, drive 0:01"
+  expect outline([daily], [shuttles, :spend(:work, 1), :spend(:drive, 1)])
+    == "drive 11:00, off 1:00 daily, work 0:01, off 10:00 daily, drive 0:01"
+}
+
+test "a clock that no time off clears stops only a leg, and not driving until a set time" {
+  total = Clock { name: "total", limit: hour, counts: [:drive] }
+  shuttles = Task.spend_until(:drive, 3 * hour)
+  expect outline([total], [shuttles, :spend(:work, 1)]) == "drive 1:00, off 2:00 total, work 0:01"
+  expect outline([total], [shuttles, :spend(:drive, 1)]) fails :stuck("total", 180)
+}
+
+test "driving until the calendar's end fits, even if a rest is under way" {
+  stages = stages_of([stint], [:spend_until(:drive, last_instant)], last_instant - 490)
+  expect stages[0].spans.map(span => span.length) == [480, 10]
+}
+
 test "a resting appointment is spent as inserted rests are, and written steps as they say" {
   either = Clock { ..daily, reset_by: [Rest { ..sleep, activities: [:off, :sleeper] }] }
   dock = Task.appointment(Appointment { opens: 12 * hour, closes: 12 * hour, is_resting: true })

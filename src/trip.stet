@@ -8,8 +8,8 @@ import ./rules { Activity, TimeOff }
 pub data Appointment { opens: Instant?, closes: Instant, is_resting: Bool = false }
 
 pub type Task =
-  | spend(Activity, Length)  // If the activity is driving, this is a leg.
-  | spend_until(Activity, Instant)
+  | spend(Activity, Length)         // If the activity is driving, this is a leg.
+  | spend_until(Activity, Instant)  // Any rests that driving needs come out of this time.
   | appointment(Appointment)
 
 pub data Step { task: Task, label: Text = "" }

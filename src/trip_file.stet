@@ -35,21 +35,12 @@ fn read_start(edit line: Line, current: Zone?) -> Trip {
 
 fn read_task(edit line: Line, current: Zone?) -> Task {
   keyword = line.word()
-  match keyword {
-    "drive" => :spend(:drive, line.length())
-    "work" => read_spending(:work, edit line, current)
-    "wait" => read_spending(:wait, edit line, current)
-    "off" => read_spending(:off, edit line, current)
-    "sleeper" => read_spending(:sleeper, edit line, current)
-    "appointment" => :appointment(read_appointment(edit line, current))
-    else => fail line.expected(
-      "`drive`, `work`, `wait`, `off`, `sleeper`, `appointment` or `zone`",
-      keyword,
-    )
-  }
-}
+  if keyword == "appointment" { return :appointment(read_appointment(edit line, current)) }
+  activity = Activity.from_name(keyword) else fail line.expected(
+    "`drive`, `work`, `wait`, `off`, `sleeper`, `appointment` or `zone`",
+    keyword,
+  )
 
-fn read_spending(activity: Activity, edit line: Line, current: Zone?) -> Task {
   if line.accept("until") {
     :spend_until(activity, read_instant(edit line, current))
   } else {

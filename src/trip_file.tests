@@ -11,6 +11,7 @@ test "reads every kind of step" {
     start 1970-01-01 01:00
     work 15m "Dock #4, Québec"  # A comment.
     drive 10h30m
+    drive until 1970-01-01 13:00 "Shuttles"
     work until 1970-01-01 14:00 "Loading"
     wait 1h
     wait until 1970-01-01 16:00
@@ -28,6 +29,7 @@ test "reads every kind of step" {
   expect trip.steps == [
     Step { task: :spend(:work, 15), label: "Dock #4, Québec" },
     Step { task: :spend(:drive, 630) },
+    Step { task: :spend_until(:drive, 780), label: "Shuttles" },
     Step { task: :spend_until(:work, 840), label: "Loading" },
     Step { task: :spend(:wait, 60) },
     Step { task: :spend_until(:wait, 960) },
@@ -64,7 +66,7 @@ test "an appointment with a wait may say resting, before its label" {
 }
 
 test "a slip after until is refused as it is for time off" {
-  step = "{heading}\nzone America/Chicago\n{each("off", "sleeper", "work", "wait")} until"
+  step = "{heading}\nzone America/Chicago\n{each(Activity.all).name} until"
   expect mistake(step) == "4: expected a date such as 2027-03-01"
   expect mistake("{step} 14:00") == "4: expected a date such as 2027-03-01, but found `14:00`"
   expect mistake("{step} 2027-03-01") == "4: expected a time of day such as 06:30"
