@@ -193,6 +193,9 @@ These are proved of every plan, for the rules, history and steps as they were re
   The clock then shows exactly what it counted between the two parts, less what an ordinary rest or
   its window has dropped. No minute adds more than itself to a clock.
 - The steps are done in order with no gaps, and the pieces of a leg add up to its driving time.
+- A step with `until` ends exactly at its time, or has no row if that has already come, and planning
+  never gives up in one. Its time is all spent on its activity, but for the inserted rests in a
+  `drive until`.
 - An inserted rest names exactly the clocks that forbid driving as it begins, and one of them
   forbids driving in each of its minutes.
 - Inserted rests and the waits of resting appointments are `sleeper` if the trip starts
@@ -205,11 +208,11 @@ earlier or longer rest, with the other kind of time off, or with a rest of work 
 the planner never inserts. Here "time off" is the kind that the trip inserts, `off` or `sleeper`.
 
 - Planning ends, and it gives up exactly when a driver who drives whenever the clocks allow, and
-  otherwise takes time off during a leg, wouldn't finish by the end of the calendar.
+  otherwise takes time off during a leg or a `drive until`, wouldn't finish by the calendar's end.
 - If it blames a clock, the trip does reach the time that it gives, with driving still to do. That
   clock forbids driving then, and no length of time off, in one stretch, would let the driver go on.
-- If it blames the calendar, what's left of a step wouldn't fit even with no more rests. The driver
-  was only made to rest for clocks that time off does clear.
+- If it blames the calendar, what's left of a step wouldn't fit even with no more rests. In that
+  step, the driver was only made to rest for clocks that time off does clear.
 
 These are proved of the command:
 
@@ -234,8 +237,9 @@ The proofs stop at the text. It's only tested that the files are read as their a
 time zones are converted correctly, and that the tables, warnings and error messages show the right
 words and figures, with no row left out. Which files and command lines are accepted is only tested
 too, including that `EST` and `MST` are the only names in the time zone database that are refused.
-So it's only tested that `with sleeper` and `resting` are read where they're written and nowhere
-else, that a clock gets the split rest that it names, and that a list with `off` has the sleeper.
+So it's only tested that `until`, `with sleeper` and `resting` are read where they're written and
+nowhere else, that a clock gets the split rest that it names, and that a list with `off` has the
+sleeper.
 
 src/model.tests runs the command on generated files, and compares its exit code, its errors and all
 of its output but the padding with a slow, separate model. It draws every kind of step, split

@@ -34,6 +34,22 @@ pub spec fn after_leg(
   }
 }
 
+// Driving until a set time ends then, however little of it the clocks allow.
+pub spec fn after_drive_until(
+  log: [Activity],
+  end: Int,
+  began: Int,
+  clocks: [Clock],
+  time_off: TimeOff,
+) -> [Activity] {
+  claim result.size == max(log.size, end - began)
+  decreases max(end - began - log.size, 0)
+
+  if began + log.size >= end { return log }
+  next = if allows_driving(log, clocks) { Activity.drive } else { time_off }
+  after_drive_until(log + [next], end, began, clocks, time_off)
+}
+
 pub spec fn after_task(
   log: [Activity],
   task: Task,
@@ -45,6 +61,7 @@ pub spec fn after_task(
   match task {
     :spend(:drive, length) => after_leg(log, length, began, clocks, time_off)
     :spend(activity, length) => extended(log, activity, length)
+    :spend_until(:drive, end) => after_drive_until(log, end, began, clocks, time_off)
     :spend_until(activity, end) => extended(log, activity, end - now)
     :appointment(slot) => {
       length = if slot.opens is some(opens) { opens - now } else { 0 }

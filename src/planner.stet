@@ -1,15 +1,15 @@
 // Carries out a trip. Driving goes a minute at a time, whenever every clock allows it.
 import ./journey {
-  after_leg, after_steps, after_task, allows_driving, driven_since, fits_calendar, is_mid_leg,
-  is_out_of_time, is_under_way,
+  after_drive_until, after_leg, after_steps, after_task, allows_driving, driven_since,
+  fits_calendar, is_mid_leg, is_out_of_time, is_under_way,
 }
 import ./logbook { Logbook }
 import ./minutes { Instant, Length, last_instant }
 import ./rules { Activity, TimeOff, forbids_driving, is_cleared_by }
 import ./safety { resting_keeps_the_outlook }
 import ./schedule {
-  Span, Stage, after_spans, after_stages, does_its_step, driving_time, extended, is_only,
-  is_planned, may_all_follow, may_follow,
+  Span, Stage, after_spans, after_stages, does_its_step, driving_time, extended, is_needed_rest,
+  is_only, is_planned, may_all_follow, may_follow, total_time, is_driving_or_forced,
 }
 import ./trip { Step }
 
@@ -103,6 +103,11 @@ spec fn after_driving(book: Logbook, length: Int, time_off: TimeOff) -> [Activit
   after_leg(book.log, length, book.began, book.rules.clocks, time_off)
 }
 
+// What the log will be once the driver has driven all that they may until `end`.
+spec fn after_driving_until(book: Logbook, end: Int, time_off: TimeOff) -> [Activity] {
+  after_drive_until(book.log, end, book.began, book.rules.clocks, time_off)
+}
+
 spec fn has_time_for(book: Logbook, driving: Int, time_off: TimeOff) -> Bool {
   fits_calendar(after_driving(book, driving, time_off), book.began)
 }
@@ -137,6 +142,7 @@ fn carry_out(edit book: Logbook, step: Step, time_off: TimeOff) -> Stage {
       and is_mid_leg(book.log, old book.log, step.task, book.rules.clocks, time_off)
   }
 
+  claim if step.task is :spend_until(_, _) { succeeds }
   claim if succeeds { result.step == step and result.start == old book.now() }
   claim if succeeds {
     does_its_step(result, time_off) and adds_spans(book, old book, result.spans, time_off)
@@ -188,10 +194,7 @@ fn drive_leg(edit book: Logbook, length: Length, time_off: TimeOff) -> List<Span
     adds_spans(book, old book, result, time_off) and driving_time(result) == length
   }
 
-  claim if succeeds {
-    every span in result { span.activity == :drive or not span.forced_by.is_empty() }
-  }
-
+  claim if succeeds { is_driving_or_forced(result) }
   claim if succeeds { book.log == after_driving(old book, length, time_off) }
 
   var spans = List<Span>(), left: Int = length
@@ -229,8 +232,17 @@ fn drive_leg(edit book: Logbook, length: Length, time_off: TimeOff) -> List<Span
 // Drives whenever the clocks allow it, until `end`. There's no distance to cover, so rests don't
 // make this any longer, and a clock that they can't clear doesn't stop the trip.
 fn drive_until(edit book: Logbook, end: Instant, time_off: TimeOff) -> List<Span> {
+  claim adds_spans(book, old book, result, time_off) and is_driving_or_forced(result)
+  claim total_time(result) == max(end - old book.now(), 0)
+  claim book.log == after_driving_until(old book, end, time_off)
+
   var spans = List<Span>()
   while book.now() < end {
+    invariant adds_spans(book, old book, spans, time_off)
+    invariant after_driving_until(book, end, time_off)
+      == after_driving_until(old book, end, time_off)
+    decreases end - book.now()
+
     span = if may_drive(book) {
       drive_piece(edit book, end - book.now(), time_off)
     } else {
@@ -262,12 +274,16 @@ fn drive_piece(edit book: Logbook, most: Length, time_off: TimeOff) -> Span {
   claim drives_on(book, old book, result.length, time_off)
   claim after_driving(book, most - result.length, time_off)
     == after_driving(old book, most, time_off)
+  claim after_driving_until(book, old book.now() + most, time_off)
+    == after_driving_until(old book, old book.now() + most, time_off)
 
   start = book.now()
   var length = 0
   while length < most and may_drive(book) {
     invariant after_driving(book, most - length, time_off)
       == after_driving(old book, most, time_off)
+    invariant after_driving_until(book, start + most, time_off)
+      == after_driving_until(old book, start + most, time_off)
 
     book.record(:drive, 1)
     length += 1
@@ -310,13 +326,20 @@ fn take_rest(edit book: Logbook, end: Instant, time_off: TimeOff) -> Span {
     after_driving(book, left, time_off) == after_driving(old book, left, time_off)
   }
 
+  claim after_driving_until(book, end, time_off) == after_driving_until(old book, end, time_off)
+
   start = book.now()
   forced_by = stopping_clocks(book)
   var length = 0
   while book.now() < end and forced_by.any(index => book.is_stopped_by(index)) {
+    invariant continues(book, old book, extended(old book.log, time_off, length))
+    invariant is_needed_rest(length, forced_by, old book.log, book.rules.clocks, time_off)
     invariant every left: Length {
       after_driving(book, left, time_off) == after_driving(old book, left, time_off)
     }
+
+    invariant after_driving_until(book, end, time_off)
+      == after_driving_until(old book, end, time_off)
 
     // In a leg, each minute so far was for a clock that forbade driving and that this rest clears.
     invariant if would_rest_help(old book, time_off) {

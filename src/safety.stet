@@ -116,6 +116,27 @@ pub proof fn nothing_starts_early(
   }
 }
 
+// Whatever the clocks do, a step with `until` is over exactly at its time, and the next one begins
+// then. If that time has already come, it has no row and holds nothing up.
+pub proof fn until_ends_on_time(
+  history: [Activity],
+  began: Int,
+  clocks: [Clock],
+  stages: [Stage],
+  at: Int,
+  time_off: TimeOff,
+) {
+  require is_planned(stages, history, began, clocks, time_off), 0 <= at < stages.size
+
+  spec stage = stages[at]
+  spec over = began + after_stages(history, stages[..at + 1]).size
+  claim if stage.step.task is :spend_until(_, end) {
+    if stage.start < end { over == end } else { over == stage.start and stage.spans.is_empty() }
+  }
+
+  claim if at + 1 < stages.size { stages[at + 1].start == over }
+}
+
 // Unless the trip starts with the sleeper, only a step that says `sleeper` puts the driver there.
 pub proof fn no_sleeper_unless_asked(
   history: [Activity],

@@ -118,12 +118,14 @@ pub spec fn is_planned(
   }
 }
 
-// The stage does what its step asks, and adds nothing but the forced rests in a leg.
+// The stage does what its step asks, and adds nothing but the forced rests in its driving.
 pub spec fn does_its_step(stage: Stage, time_off: TimeOff) -> Bool {
   match stage.step.task {
-    :spend(:drive, length) => driving_time(stage.spans) == length
-      and every span in stage.spans { span.activity == :drive or not span.forced_by.is_empty() }
+    :spend(:drive, length) =>
+      driving_time(stage.spans) == length and is_driving_or_forced(stage.spans)
     :spend(activity, length) => is_only(stage.spans, activity, length)
+    :spend_until(:drive, end) =>
+      total_time(stage.spans) == max(end - stage.start, 0) and is_driving_or_forced(stage.spans)
     :spend_until(activity, end) => is_only(stage.spans, activity, end - stage.start)
     :appointment(slot) => {
       length = (slot.opens else stage.start) - stage.start
@@ -134,6 +136,12 @@ pub spec fn does_its_step(stage: Stage, time_off: TimeOff) -> Bool {
 
 pub spec fn driving_time(spans: [Span]) -> Int {
   spans.sum(span => if span.activity == :drive { span.length } else { 0 })
+}
+
+pub spec fn total_time(spans: [Span]) -> Int { spans.sum(span => span.length) }
+
+pub spec fn is_driving_or_forced(spans: [Span]) -> Bool {
+  every span in spans { span.activity == :drive or not span.forced_by.is_empty() }
 }
 
 // There's one unforced span of this length, or no span if there's no time to fill.
