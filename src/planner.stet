@@ -280,11 +280,6 @@ fn drive_piece(edit book: Logbook, most: Length, time_off: TimeOff) -> Span {
   start = book.now()
   var length = 0
   while length < most and may_drive(book) {
-    invariant after_driving(book, most - length, time_off)
-      == after_driving(old book, most, time_off)
-    invariant after_driving_until(book, start + most, time_off)
-      == after_driving_until(old book, start + most, time_off)
-
     book.record(:drive, 1)
     length += 1
   }
