@@ -58,6 +58,18 @@ expect_exit 0 "$PROGRAM" rules history trip
 driven=$(awk '$5 == "drive" { split($6, part, ":"); sum += part[1] * 60 + part[2] } END { print sum }' out)
 [ "$driven" = 19200001 ] || { echo "the pieces add up to $driven minutes"; exit 1; }
 
+# The rows of a century of driving until a set time fill exactly that century.
+write_trip 'drive until 2127-03-01 06:00'
+expect_exit 0 "$PROGRAM" rules history trip
+spent=$(awk '$5 == "drive" || $5 == "off" { split($6, part, ":"); sum += part[1] * 60 + part[2] } END { print sum }' out)
+[ "$spent" = 52594560 ] || { echo "the rows add up to $spent minutes"; exit 1; }
+expect_text out 'Sat 2127-03-01 06:00 UTC  end'
+
+# Work and waiting until the calendar's end cost nothing.
+write_trip 'work until 5000-01-01 00:00' 'wait until 9999-12-30 23:59'
+expect_exit 0 timeout 10 "$PROGRAM" rules history trip
+expect_text out 'Thu 9999-12-30 23:59 UTC  end'
+
 # A mistyped year gets its schedule at once, which shows the mistake.
 write_trip 'appointment at 9027-03-01 06:00' 'drive 1h'
 expect_exit 0 timeout 10 "$PROGRAM" rules history trip
