@@ -31,9 +31,9 @@
 - An inserted rest is as late and as short as the rules allow, even where an earlier or longer one
   would arrive sooner or save the trip from refusal. The dispatcher can write that one into the trip.
 - Only time off is inserted, never work or waiting. So a clock that only a load check
-  (`15m of work`) resets stops the trip, unless the dispatcher splits the leg by hand.
+  (`15m of work`) resets stops a leg, unless the dispatcher splits it by hand.
 - An inserted rest is one stretch, all `sleeper` if the trip starts `with sleeper` and otherwise all
-  `off`. So a clock that only a split rest resets stops the trip if there's no part to pair with, if
+  `off`. So a clock that only a split rest resets stops a leg if there's no part to pair with, if
   the pair would lack its sleeper time, or if what's between the parts still fills the clock.
 - Every clock is empty where the history begins, with no rest under way and no earlier part, and
   rule 7 warns of it. A complete pair in the history spares the clocks that name it that warning.

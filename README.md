@@ -116,7 +116,7 @@ A full clock stops only driving. Work and waiting go on, and may take it past it
 - Ordinary rests and windows work alongside, and nothing dropped ever comes back.
 
 An inserted rest is one stretch. It may end on completing a pair, but goes on if driving is still
-forbidden. If no length of it would let the driver go on, the trip is refused.
+forbidden. If no length of it would let the driver go on with a leg, the trip is refused.
 
 ### History
 

@@ -8,8 +8,8 @@ import ./minutes { Instant, Length, last_instant }
 import ./rules { Activity, TimeOff, forbids_driving, is_cleared_by }
 import ./safety { resting_keeps_the_outlook }
 import ./schedule {
-  Span, Stage, after_spans, after_stages, does_its_step, driving_time, extended, is_needed_rest,
-  is_only, is_planned, may_all_follow, may_follow, total_time, is_driving_or_forced,
+  Span, Stage, after_spans, after_stages, does_its_step, driving_time, extended,
+  is_driving_or_forced, is_needed_rest, is_only, is_planned, may_all_follow, may_follow, total_time,
 }
 import ./trip { Step }
 
