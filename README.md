@@ -184,22 +184,28 @@ Inserted rests are `off`, unless the trip begins `start TIME with sleeper`, whic
 
 ## What's proved and what's tested
 
+The proofs take the history to be true and whole: every clock is empty where it begins, and its last
+line lasts until the trip starts. If that isn't so, a clock may read too low, which the warnings are
+for. It may also read too high, with no warning, if the history leaves out some of a rest. That can
+force a needless rest, or a refusal.
+
 These are proved of every plan, for the rules, history and steps as they were read:
 
 - No planned minute of driving ends with a clock past its limit, counting the history.
-- Each clock's figures follow the rules above. Only its own ordinary rests reset it, once they've
-  lasted their full length. Waiting resets it or completes a pair only if the rest lists `wait`.
-- A split rest takes time off a clock only while a pair of that clock's own split rest is complete.
-  The clock then shows exactly what it counted between the two parts, less what an ordinary rest or
-  its window has dropped. No minute adds more than itself to a clock.
+- Each clock's figures follow the rules above. An ordinary rest resets only the clocks that name it,
+  once it has lasted its full length. Waiting counts toward a rest only if that rest lists `wait`.
+- A split rest lowers only the clocks that name it, and only once a pair is complete. From then to
+  the end of the second part, such a clock shows exactly what it counted between the parts, less
+  what an ordinary rest or its window has dropped.
+- Dropped time never comes back: a clock gains at most one minute in each minute.
 - The steps are done in order with no gaps, and the pieces of a leg add up to its driving time.
-- A step with `until` ends exactly at its time, or has no row if that has already come, and planning
-  never gives up in one. Its time is all spent on its activity, but for the inserted rests in a
-  `drive until`.
+- A step with `until` ends exactly at its time, or has no row if that has already come. Planning
+  never gives up during one. The driver does its activity throughout, except that inserted rests may
+  take some or all of a `drive until`.
 - An inserted rest names exactly the clocks that forbid driving as it begins, and one of them
   forbids driving in each of its minutes.
 - Inserted rests and the waits of resting appointments are `sleeper` if the trip starts
-  `with sleeper`, and otherwise `off`. Without it, only a `sleeper` step puts the driver there.
+  `with sleeper`. Otherwise they're `off`, and only a `sleeper` step puts the driver in the sleeper.
 - Nothing after an appointment starts before it opens, and an appointment counts as missed exactly
   when the truck arrives after it closes.
 
@@ -207,8 +213,8 @@ These are proved of a trip that can't be finished as written. It may still be po
 earlier or longer rest, with the other kind of time off, or with a rest of work or waiting, which
 the planner never inserts. Here "time off" is the kind that the trip inserts, `off` or `sleeper`.
 
-- Planning ends, and it gives up exactly when a driver who drives whenever the clocks allow, and
-  otherwise takes time off during a leg or a `drive until`, wouldn't finish by the calendar's end.
+- Planning always ends. It gives up exactly when the trip wouldn't be over by the calendar's end, in
+  the year 9999, for a driver who drives whenever the clocks allow and takes time off when they don't.
 - If it blames a clock, the trip does reach the time that it gives, with driving still to do. That
   clock forbids driving then, and no length of time off, in one stretch, would let the driver go on.
 - If it blames the calendar, what's left of a step wouldn't fit even with no more rests. In that
@@ -221,9 +227,9 @@ These are proved of the command:
   gives up.
 - Once it accepts the command line, it fails in only two other ways: with 2 if a file can't be read
   or parsed, and with 4 if writing the output fails.
-- The report has a warning for each clock whose history goes back through none of its ordinary
-  rests, no complete pair of its split rest, and not its whole window. Any other clock never reads
-  too low, at the start of the trip or later, whatever the driver did before the history.
+- A clock gets a warning unless the history covers one of its ordinary rests, a complete pair of its
+  split rest, or its whole window. Time assumed after the last line counts as history here. If a
+  clock gets no warning, nothing that the driver did before the history can make it read too low.
 - If the history's last timed line is before the trip's start, the report ends with a warning for
   exactly the minutes between them, and the activity that the clocks counted then. The closing
   block of warnings has no others than these two kinds.
@@ -233,13 +239,15 @@ These are proved of the command:
 The definitions are in src/rules.stet, src/split.stet, src/schedule.stet and src/journey.stet.
 src/safety.stet and src/split_safety.stet restate the main ones as an auditor would.
 
-The proofs stop at the text. It's only tested that the files are read as their authors meant, that
-time zones are converted correctly, and that the tables, warnings and error messages show the right
-words and figures, with no row left out. Which files and command lines are accepted is only tested
-too, including that `EST` and `MST` are the only names in the time zone database that are refused.
-So it's only tested that `until`, `with sleeper` and `resting` are read where they're written and
-nowhere else, that a clock gets the split rest that it names, and that a list with `off` has the
-sleeper.
+Reading and printing are only tested:
+
+- That the files are read as their authors meant. For example, a clock gets the rests that it names,
+  a list with `off` has the sleeper, and `until`, `with sleeper` and `resting` apply just where
+  they're written.
+- Which files and command lines are accepted. For example, `EST` and `MST` are the only names in the
+  time zone database that are refused.
+- That time zones are converted correctly.
+- That the tables, warnings and error messages show the right words and figures, with no row left out.
 
 src/model.tests runs the command on generated files, and compares its exit code, its errors and all
 of its output but the padding with a slow, separate model. It draws every kind of step, split
