@@ -51,3 +51,63 @@ says otherwise.
 8. **A mistyped year in `drive until` is costly.** With four runs at once, 2207 took 10 s, 3027 took
    53 s and 770 MB, and 9999 took 8 minutes and 6 GB. With item 1's 3h clock, 9999 took 3 minutes,
    though nearly all of that trip is one rest.
+
+## 2027-01-08, second review, of ddb1e07
+
+**No bug found.** This one looked where the first didn't.
+
+### Tried
+- Both tickets' promise that old inputs keep their answers: 5,000 random trips against a build from
+  before split rests (80f1e1d), and 5,000 against one from before the new `until` steps (fa9a2d4).
+  Rests and clocks had names such as `sleeper`, `until` and `with`. Every byte and exit code agrees.
+- 4,298 random trips planned in two halves, with the first half's schedule added to the history, and
+  again with each row written as an `until` step. The times and clocks never changed. Nor did a clock
+  read too low in the 2,445 that got no "too short" warning with the history's start cut at random.
+- 19,836 slips in the six example files, each of one character or one line. None made it panic, and
+  a refused slip in a line's words was reported at that line, or where its rest was named.
+- The minutes on each side of every change of offset, in every zone, in 2015 to 2029, 2037, 2038,
+  2100 and 9998: 16,004 valid times, and 15,962 that are skipped or repeated. They agree with
+  Python's, but for item 7's zones and Europe/Chisinau with its alias. From 2022, that changes an
+  hour later than in Python's older data. I took this for a correction, but couldn't check it.
+- The command line: `-`, `--`, too few and too many files, a folder, odd file names, one pipe given
+  twice, a closed or full standard error, and another `TZ` or locale.
+- Labels with wide, right-to-left and control characters, and ones that imitate the report.
+- 10,000 clocks, 100,000 appointments, 100,000 `zone` lines, a label of 1.5 MB and a window that
+  forces 120,000 rows, each in under 2 s.
+
+### For the owner to decide
+These go on from the list above, with the same defaults. "The example" is README.md's first, in which
+the Salt Lake drop is missed by 13:00.
+
+9. **Following the advice for a repeated hour can credit a rest that never happened.** The error says
+   "give it under `zone UTC`", but not to name the local zone again afterward. Take this history, whose
+   last line is meant in Chicago's time:
+
+       zone America/Chicago
+       2027-11-01 06:00 off
+       2027-11-06 17:30 drive
+       zone UTC
+       2027-11-07 06:30 work
+       2027-11-07 08:00 off
+
+   With `start 2027-11-07 12:00`, `drive 8h` goes at once, on 4 hours' real rest. With the zone put
+   back, it waits 6:00. The only sign is the time in the usual warning of a stale history. Should the
+   error say to switch back?
+10. **A truck that arrives after a `work until` time is loaded in no time.** Unlike item 3, this needs
+    no slip. `drive 9h`, `appointment from 2027-03-01 12:00 to 2027-03-01 16:00`,
+    `work until 2027-03-01 14:00 "loading"`, `drive 2h`, `appointment by 2027-03-01 18:00` has no
+    loading, keeps both appointments and exits with 0. With `work 2h`, the second is missed by 1:30.
+    The ticket asks for this. Should a dropped `work until` get a warning?
+11. **A day that's missing from the middle of a history becomes a restart.** Take the three lines of
+    2027-02-27 out of the example's history, and confirm it with `2027-03-01 06:00 off`. The cycle
+    starts at 10:00 and not 47:00, Salt Lake is "kept", and there's no warning. The program can't
+    know of the loss. Should the schedule say which rest in the history last reset each clock?
+12. **A slip in the rules can switch a limit off.** With `rest restart is 34m of off`, or with `drive`
+    left out of the cycle's `counts`, the example keeps every appointment and exits with 0. The driver
+    then drives 5:30 past the cycle's real limit of 70 hours. The schedule shows each limit, but
+    not the rests or what a clock counts. Should it, and should a clock that counts no driving warn?
+13. **Five minutes of driving can cost more than a day.** Replace the first timed line of the example's
+    history with `2027-02-20 06:00 off`, `2027-02-24 01:00 work` and `2027-02-24 01:05 off`. The driver
+    rests 33:35, drives 0:05 at one in the morning as the window frees it, and rests another 28:55.
+    Resting 25 minutes longer would complete the restart, and arrive 28:30 sooner. You've settled that
+    a rest is as short as the rules allow. This shows what that can cost under the example's rules.
