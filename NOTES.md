@@ -1,11 +1,7 @@
 # Notes
 
 ## Open questions
-- What should `drive until` do when a clock forbids driving before its time? The ticket has the
-  driver drive throughout, which would break rule 1. For now the step gets forced rests as a leg
-  does, and still ends at its time, so it has less driving. It could be refused instead.
-- And if no time off clears that clock? For now the driver rests until the step's time, since no
-  driving is owed (rules 8 and 12). A leg would be refused there.
+None.
 
 ## Rules that must always hold
 1. No minute of driving that I'm given takes any clock past its limit, counting my history.
