@@ -247,7 +247,8 @@ test "a label or a name can't hide a warning with a terminal escape" with scenar
     write_file("history", "")
     write_file(
       "trip",
-      "zone UTC\nstart 2027-03-01 06:00\nappointment at 2027-03-01 07:00 \"{conceal}\"",
+      "zone UTC\nstart 2027-03-01 06:00\nappointment at 2027-03-01 07:00 \"{conceal}\"\n"
+        + "work until 2027-03-01 07:00 \"{conceal}\"",
     )
     stdout = run_command(arguments).stdout
     expect stdout.contains("Warning") and not stdout.contains("\u{1b}")
@@ -794,6 +795,10 @@ test "a step whose time has come takes no time, and has no row" with scenarios {
     Appointment  Due by                    Arrival                   Result
     drop         Mon 2027-03-01 09:01 UTC  Mon 2027-03-01 09:01 UTC  kept
 
+    Warning: work until Mon 2027-03-01 09:00 UTC "just come" is reached at Mon 2027-03-01 09:00 UTC, and none of it is done.
+    Warning: drive until Mon 2027-03-01 05:00 UTC "before the start" is reached at Mon 2027-03-01 09:00 UTC, and none of it is done.
+    Warning: drive until Mon 2027-03-01 09:00 UTC is reached at Mon 2027-03-01 09:00 UTC, and none of it is done.
+
     """
 
   expect_answer(daily_rules, overnight_off, trip, CommandResult { stdout })
@@ -864,4 +869,100 @@ test "shuttles stop for the clocks, and end on time in the middle of a rest" wit
     """
 
   expect_answer(daily_rules, overnight_off, trip, CommandResult { stdout })
+}
+
+const week_off = "zone America/Chicago\n2027-02-20 06:00 off\n2027-03-01 06:00 off"
+
+test "loading that's over before the truck comes gets a warning" with scenarios {
+  trip = """
+    zone America/Chicago
+    start 2027-03-01 06:00
+    drive 9h
+    appointment from 2027-03-01 12:00 to 2027-03-01 16:00 "pickup"
+    work until 2027-03-01 14:00 "loading"
+    drive 2h
+    appointment by 2027-03-01 18:00 "drop"
+    """
+
+  stdout = """
+    Time                      Activity  Length  stint  driving  shift  cycle  Note
+    Limits                                       8:00    11:00  14:00  70:00
+    Before the trip                              0:00     0:00   0:00   0:00
+    Mon 2027-03-01 06:00 CST  drive       8:00   8:00     8:00   8:00   8:00
+    Mon 2027-03-01 14:00 CST  off         0:30   0:00     8:00   8:30   8:00  rest forced by stint
+    Mon 2027-03-01 14:30 CST  drive       1:00   1:00     9:00   9:30   9:00
+    Mon 2027-03-01 15:30 CST  drive       2:00   3:00    11:00  11:30  11:00
+    Mon 2027-03-01 17:30 CST  end
+
+    Appointment  Due by                    Arrival                   Result
+    pickup       Mon 2027-03-01 16:00 CST  Mon 2027-03-01 15:30 CST  kept
+    drop         Mon 2027-03-01 18:00 CST  Mon 2027-03-01 17:30 CST  kept
+
+    Warning: work until Mon 2027-03-01 14:00 CST "loading" is reached at Mon 2027-03-01 15:30 CST, and none of it is done.
+
+    """
+
+  expect_answer(example_rules, week_off, trip, CommandResult { stdout })
+}
+
+test "a mistyped year gets the last warning, but not for waiting or time off" with scenarios {
+  trip = """
+    zone America/Chicago
+    start 2027-03-01 06:00
+    zone America/Denver
+    work until 2026-03-01 14:00
+    wait until 2026-03-01 14:00 "gate"
+    off until 2026-03-01 14:00
+    sleeper until 2026-03-01 14:00
+    drive 2h
+    appointment by 2027-03-01 06:30
+    """
+
+  stdout = """
+    Time                      Activity  Length  stint  driving  shift  cycle  Note
+    Limits                                       8:00    11:00  14:00  70:00
+    Before the trip                              0:00     0:00   0:00   0:00
+    Mon 2027-03-01 06:00 CST  drive       2:00   2:00     2:00   2:00   2:00
+    Mon 2027-03-01 08:00 CST  end
+
+    Appointment  Due by                    Arrival                   Result
+    No. 1        Mon 2027-03-01 07:30 CST  Mon 2027-03-01 08:00 CST  MISSED by 0:30
+
+    Warning: the history stops at Sat 2027-02-20 06:00 CST, and the 216:00 until the trip starts is taken to be off.
+    Warning: work until Sun 2026-03-01 15:00 CST is reached at Mon 2027-03-01 06:00 CST, and none of it is done.
+
+    """
+
+  expect_answer(example_rules, "zone America/Chicago\n2027-02-20 06:00 off", trip, CommandResult {
+    exit_code: 1,
+    stdout,
+  })
+}
+
+test "shuttles that are all forced rest get a warning, unless a minute is driven" with scenarios {
+  trip = """
+    zone America/Chicago
+    start 2027-03-01 06:00
+    drive 11h
+    drive until 2027-03-02 02:00 "shuttles"
+    drive until 2027-03-02 03:31 "one minute"
+    """
+
+  stdout = """
+    Time                      Activity  Length  stint  driving  shift  cycle  Note
+    Limits                                       8:00    11:00  14:00  70:00
+    Before the trip                              0:00     0:00   0:00   0:00
+    Mon 2027-03-01 06:00 CST  drive       8:00   8:00     8:00   8:00   8:00
+    Mon 2027-03-01 14:00 CST  off         0:30   0:00     8:00   8:30   8:00  rest forced by stint
+    Mon 2027-03-01 14:30 CST  drive       3:00   3:00    11:00  11:30  11:00
+    Mon 2027-03-01 17:30 CST  off         8:30   0:00    11:00  20:00  11:00  rest forced by driving
+    Tue 2027-03-02 02:00 CST  off         1:30   0:00     0:00   0:00  11:00  rest forced by driving, shift
+    Tue 2027-03-02 03:30 CST  drive       0:01   0:01     0:01   0:01  11:01  one minute
+    Tue 2027-03-02 03:31 CST  end
+
+    Warning: drive until Tue 2027-03-02 02:00 CST "shuttles" is reached at Mon 2027-03-01 17:30 CST, and none of it is done.
+
+    """
+
+  expect_answer(example_rules, week_off, trip, CommandResult { stdout })
 }
