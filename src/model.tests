@@ -47,6 +47,7 @@ table Place | zone: Str {
 
 table Label | words: Str {
   unlabeled | ""
+  empty     | ""
   plain     | "to Denver"
   awkward   | "Dock #4, Québec"
 }
@@ -349,7 +350,7 @@ fn World.stay(self, edit log: List<Doing>, doing: Doing, end: Int, label: Str) -
   if end > start { [@row(log, start, label)] } else { [] }
 }
 
-fn World.warnings(self, history: [Doing]) -> List<Text> {
+fn World.history_warnings(self, history: [Doing]) -> List<Text> {
   var lines = List<Text>()
   for index, clock in @clocks {
     var is_known = clock.window_past_limit is some(extra) and history.size >= clock.limit + extra
@@ -374,9 +375,25 @@ fn World.warnings(self, history: [Doing]) -> List<Text> {
   lines
 }
 
+// The step's warning, if it has one. It began at minute `start`, and ends the log.
+fn World.step_warnings(self, step: ModelStep, log: [Doing], start: Int) -> List<Text> {
+  doing: Doing = match step.kind {
+    :work_until => :work
+    :drive_until => :drive
+    else => return []
+  }
+
+  if log[start..].has(doing) { return [] }
+  label = if step.label is :unlabeled | :empty { "" } else { "\"{step.label.words}\" " }
+  [
+    "Warning: {doing.name} until {@shown(step.opens())} {label}is reached at {@shown(start)}, "
+      + "and none of it is done.",
+  ]
+}
+
 fn World.schedule(self) -> CommandResult {
   var log = @history()
-  warnings = @warnings(log)
+  var warnings = @history_warnings(log)
   var visits = List<Text>(), exit_code: u8 = 0
   var rows: List<Text> = [
     "Time Activity Length {List.filled_by(@clocks.size, index => "c{index}").join(" ")} Note",
@@ -401,6 +418,7 @@ fn World.schedule(self) -> CommandResult {
       :appointment_by => []
     }
 
+    warnings += @step_warnings(step, log, now)
     if step.kind is :appointment_from | :appointment_at | :appointment_by {
       due = step.closes()
       if now > due { exit_code = 1 }
