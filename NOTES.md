@@ -19,6 +19,8 @@ None.
     takes off what I did between that pair's parts.
 11. A forced rest or an appointment puts me in the sleeper only if my trip starts `with sleeper`.
 12. A step with `until` ends exactly at its time, or takes no time if that has already come.
+13. My schedule warns me of every `work until` or `drive until` of which nothing is done, and of no
+    other step.
 
 ## Other rules
 - A full clock stops only driving. Work and waiting go on, and may take it past its limit.

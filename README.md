@@ -178,6 +178,11 @@ rests, and that comes out of the step's time. A rest that's under way at that ti
 if it has cleared nothing. If no time off would clear the clock, the driver rests until that time,
 and the trip is refused only if a later leg can't be driven.
 
+A `work until` or `drive until` that gets not one minute of its activity has a warning. These come
+last, in the trip's order, and don't change the exit code. No other step has one.
+
+    Warning: work until Mon 2027-03-01 14:00 CST "loading" is reached at Mon 2027-03-01 15:30 CST, and none of it is done.
+
 Inserted rests are `off`, unless the trip begins `start TIME with sleeper`, which makes them all
 `sleeper`. Written steps keep their own activity. An `appointment at` or `appointment from` may add
 `resting`, before any label. Its wait is then `off` or `sleeper`, as inserted rests are.
@@ -230,9 +235,10 @@ These are proved of the command:
 - A clock gets a warning unless the history covers one of its ordinary rests, a complete pair of its
   split rest, or its whole window. Time assumed after the last line counts as history here. If a
   clock gets no warning, nothing that the driver did before the history can make it read too low.
-- If the history's last timed line is before the trip's start, the report ends with a warning for
-  exactly the minutes between them, and the activity that the clocks counted then. The closing
-  block of warnings has no others than these two kinds.
+- If the history's last timed line is before the trip's start, the report has a warning for exactly
+  the minutes between them, and the activity that the clocks counted then.
+- A step gets a warning exactly when it's a `work until` or `drive until` with no minute of its
+  activity. The report ends with the warnings for clocks, for assumed time and for steps, in that order.
 - No rest that it accepts includes driving, and no two clocks share a name.
 - No input makes it panic. It can still run out of memory, on a schedule with millions of rows.
 

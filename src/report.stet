@@ -7,7 +7,7 @@ import ./local_time { format_instant }
 import ./logbook { Logbook }
 import ./minutes { Instant, format_length }
 import ./rules { Clock, TimeOff, settles }
-import ./schedule { Span, Stage, is_planned }
+import ./schedule { Span, Stage, Undone, is_planned }
 
 // `before` is the driver's logbook as the trip starts.
 pub fn format(before: Logbook, gap: Gap?, stages: [Stage], home: Zone) -> Text {
@@ -19,13 +19,17 @@ pub fn format(before: Logbook, gap: Gap?, stages: [Stage], home: Zone) -> Text {
     settles(before.log, clock) or result.contains(clock_warning(clock, before.began, home))
   }
 
-  claim result.ends_with(warnings(before, gap, home))
-  claim if gap is some(assumed) { result.ends_with(gap_warning(assumed, home)) }
+  claim result.bytes.ends_with(
+    history_warnings(before, gap, home).bytes + step_warnings(stages, home).bytes
+  )
+  claim if gap is some(assumed) {
+    result.bytes.ends_with(gap_warning(assumed, home).bytes + step_warnings(stages, home).bytes)
+  }
 
   sections = [
     schedule_table(before, stages, home),
     appointment_table(stages, home),
-    warnings(before, gap, home),
+    history_warnings(before, gap, home) + step_warnings(stages, home),
   ]
   sections.filter(section => not section.is_empty()).join("\n")
 }
@@ -97,7 +101,7 @@ fn appointment_table(stages: [Stage], home: Zone) -> Text {
 
 // A clock may read too low if the history doesn't settle it, or stops before the trip starts. The
 // dispatcher has to know of both.
-fn warnings(before: Logbook, gap: Gap?, home: Zone) -> Text {
+fn history_warnings(before: Logbook, gap: Gap?, home: Zone) -> Text {
   claim every clock in before.rules.clocks {
     settles(before.log, clock) or result.contains(clock_warning(clock, before.began, home))
   }
@@ -126,4 +130,20 @@ fn clock_warning(clock: Clock, began: Instant, home: Zone) -> Text {
 fn gap_warning(gap: Gap, home: Zone) -> Text {
   "Warning: the history stops at {format_instant(gap.from, home)}, and the "
     + "{format_length(gap.length)} until the trip starts is taken to be {gap.activity.name}.\n"
+}
+
+// A step that isn't done has no row of its own, so what comes after it may look better than it is.
+fn step_warnings(stages: [Stage], home: Zone) -> Text {
+  claim result.bytes
+    == stages.filter_map(stage => stage.undone()).flat_map(step => step_warning(step, home).bytes)
+
+  var text = ""
+  for step in stages.filter_map(stage => stage.undone()) { text += step_warning(step, home) }
+  text
+}
+
+fn step_warning(step: Undone, home: Zone) -> Text {
+  label = if step.label.is_empty() { "" } else { " \"{printf.replace_control_chars(step.label)}\"" }
+  "Warning: {step.activity.name} until {format_instant(step.end, home)}{label} is reached at "
+    + "{format_instant(step.reached, home)}, and none of it is done.\n"
 }
