@@ -13,7 +13,7 @@ test in_utc {
   "2027-03-14 01:59", chicago  => "Sun 2027-03-14 07:59 UTC"
   "2027-03-14 03:00", chicago  => "Sun 2027-03-14 08:00 UTC"
   "2027-03-14 02:30", chicago  => "this zone skips that time"
-  "2027-11-07 01:30", chicago  => "that time comes twice in this zone, so give it under `zone UTC`"
+  "2027-11-07 01:30", chicago  => "that time comes twice in this zone, so give this line's times under `zone UTC`, and repeat `zone America/Chicago` after it"
   "1827-03-01 06:00", chicago  => "this zone wasn't a whole number of minutes from UTC then"
   "9999-12-31 23:59", chicago  => "that time is outside the calendar"
   "0000-01-01 00:00", "UTC"    => "that time is outside the calendar"

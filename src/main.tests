@@ -966,3 +966,24 @@ test "shuttles that are all forced rest get a warning, unless a minute is driven
 
   expect_answer(example_rules, week_off, trip, CommandResult { stdout })
 }
+
+test "the advice for a repeated hour says to switch back" with scenarios {
+  history = """
+    zone America/Denver
+    2027-11-01 06:00 off
+    2027-11-06 17:30 drive
+    2027-11-07 01:30 work
+    2027-11-07 08:00 off
+    """
+
+  expect_answer(
+    example_rules,
+    history,
+    "zone America/Chicago\nstart 2027-11-07 12:00\ndrive 8h",
+    refusal(
+      2,
+      "history:4: that time comes twice in this zone, so give this line's times under `zone UTC`, "
+        + "and repeat `zone America/Denver` after it",
+    ),
+  )
+}
