@@ -987,3 +987,42 @@ test "the advice for a repeated hour says to switch back" with scenarios {
     ),
   )
 }
+
+// Does as an error says: the first `zone` line in it goes above the line, and any other below.
+fn as_advised(error: Str, line: Str) -> Text {
+  var lines: List<Text> =
+    error.split('`').filter(quoted => quoted.starts_with("zone ")).map(quoted => copy quoted)
+  lines.insert(1, line)
+  lines.join("\n")
+}
+
+test "following the advice for a repeated hour moves no other line's time" with scenarios {
+  // The repeated hour is never in a file's first zone, which is Chicago's.
+  (name, repeated, in_utc) = each(
+    ("America/Denver", "2027-11-07 01:30", "2027-11-07 07:30"),
+    ("US/Eastern", "2027-11-07 01:00", "2027-11-07 06:00"),
+    ("Europe/Berlin", "2027-10-31 02:59", "2027-10-31 00:59"),
+  )
+  start = "start 2027-10-30 06:00"
+  (file, above, line, below) = each(
+    ("history", "2027-10-01 06:00 off", "TIME work", "2027-11-07 08:00 off"),
+    ("trip", "", "start TIME", "work until 2027-11-07 12:00"),
+    ("trip", start, "work until TIME", "off until 2027-11-07 12:00"),
+    ("trip", start, "appointment by TIME", "off until 2027-11-07 12:00"),
+    ("trip", start, "appointment at TIME", "off until 2027-11-07 12:00"),
+    ("trip", start, "appointment from TIME to TIME", "appointment by 2027-11-07 12:00"),
+  )
+  text = "zone America/Chicago\n{above}\nzone {name}\nLINE\n{below}"
+  mended = line.replace("TIME", in_utc)
+  with_tool(() => {
+    write_file("trip", "zone America/Chicago\nstart 2027-11-07 12:00\ndrive 8h")
+    write_file(file, text.replace("LINE", "zone UTC\n{mended}\nzone {name}"))
+    meant = run_command(arguments)
+    expect meant.exit_code == 0
+
+    write_file(file, text.replace("LINE", line.replace("TIME", repeated)))
+    error = run_command(arguments).stderr
+    write_file(file, text.replace("LINE", as_advised(error, mended)))
+    expect run_command(arguments) == meant
+  })
+}
