@@ -1,14 +1,13 @@
 // Reads the driver's history, which has a line for each change of activity.
-import zone { Zone }
 import ./history { Change, is_in_order }
-import ./local_time { read_instant, read_zone }
+import ./local_time { NamedZone, read_instant, read_zone }
 import ./minutes { Instant }
 import ./source
 
 pub fn parse(text: Str, trip_start: Instant) -> List<Change> {
   claim if succeeds { is_in_order(result, trip_start) }
 
-  var changes = List<Change>(), current: Zone? = none
+  var changes = List<Change>(), current: NamedZone? = none
   var lines = source.statements(text)
   for edit line in lines {
     if line.accept("zone") {

@@ -3,7 +3,8 @@ import ./source
 // The time in UTC, or why it's refused.
 fn in_utc(text: Str, zone_name: Str) -> Text {
   var line = copy source.statements(text)[0]
-  instant = read_instant(edit line, tzdata.load(zone_name)) catch e { return e.message }
+  current = tzdata.load(zone_name).map(found => NamedZone { name: zone_name, zone: found })
+  instant = read_instant(edit line, current) catch e { return e.message }
   format_instant(instant, Zone.new_utc())
 }
 
@@ -26,7 +27,7 @@ test in_utc {
 fn is_accepted(zone_name: Str) -> Bool {
   var line = copy source.statements(zone_name)[0]
   found = read_zone(edit line) catch _ { return false }
-  found.name() == zone_name
+  found.name == zone_name and found.zone.name() == zone_name
 }
 
 test "every zone in the database is accepted but EST and MST" {

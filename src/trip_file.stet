@@ -1,12 +1,11 @@
 // Reads the dispatcher's trip script.
-import zone { Zone }
-import ./local_time { read_instant, read_zone }
+import ./local_time { NamedZone, read_instant, read_zone }
 import ./rules { Activity }
 import ./source { Line, SourceError }
 import ./trip { Appointment, Step, Task, Trip }
 
 pub fn parse(text: Str) -> Trip {
-  var started: Trip? = none, current: Zone? = none
+  var started: Trip? = none, current: NamedZone? = none
   var lines = source.statements(text)
   for edit line in lines {
     if line.accept("zone") {
@@ -24,8 +23,8 @@ pub fn parse(text: Str) -> Trip {
   started else fail SourceError { line: none, message: "there's no `start` line" }
 }
 
-fn read_start(edit line: Line, current: Zone?) -> Trip {
-  home = current else fail line.expected("`zone`", "")
+fn read_start(edit line: Line, current: NamedZone?) -> Trip {
+  home = current?.zone else fail line.expected("`zone`", "")
   line.keyword("start")
   start = read_instant(edit line, current)
   has_sleeper = line.accept("with")
@@ -33,7 +32,7 @@ fn read_start(edit line: Line, current: Zone?) -> Trip {
   Trip { start, zone: home, time_off: if has_sleeper { :sleeper } else { :off }, steps: [] }
 }
 
-fn read_task(edit line: Line, current: Zone?) -> Task {
+fn read_task(edit line: Line, current: NamedZone?) -> Task {
   keyword = line.word()
   if keyword == "appointment" { return :appointment(read_appointment(edit line, current)) }
   activity = Activity.from_name(keyword) else fail line.expected(
@@ -48,7 +47,7 @@ fn read_task(edit line: Line, current: Zone?) -> Task {
   }
 }
 
-fn read_appointment(edit line: Line, current: Zone?) -> Appointment {
+fn read_appointment(edit line: Line, current: NamedZone?) -> Appointment {
   keyword = line.word()
   match keyword {
     "by" => {
