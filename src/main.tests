@@ -1026,3 +1026,42 @@ test "following the advice for a repeated hour moves no other line's time" with 
     expect run_command(arguments) == meant
   })
 }
+
+fn rules_with_split_of(total: Str) -> Text {
+  """
+    rest overnight is 10h of off
+    rest split is {total} of off in two parts of 2h
+    clock driving
+      limit 11h
+      counts drive
+      reset by overnight, split
+    """
+}
+
+const long_day = "zone America/Chicago\nstart 2027-03-01 06:00\ndrive 5h\noff 2h\ndrive 10h"
+
+test "a split rest that's shorter than its two parts is refused" with scenarios {
+  expect_answer(
+    rules_with_split_of(each("10m", "3h59m")),
+    week_off,
+    long_day,
+    refusal(2, "rules:2: rest `split` needs a total that's at least twice its part length"),
+  )
+}
+
+test "a split rest may be just as long as its two parts" with scenarios {
+  stdout = """
+    Time                      Activity  Length  driving  Note
+    Limits                                        11:00
+    Before the trip                                0:00
+    Mon 2027-03-01 06:00 CST  drive       5:00     5:00
+    Mon 2027-03-01 11:00 CST  off         2:00     5:00
+    Mon 2027-03-01 13:00 CST  drive       6:00    11:00
+    Mon 2027-03-01 19:00 CST  off         2:00     6:00  rest forced by driving
+    Mon 2027-03-01 21:00 CST  drive       4:00    10:00
+    Tue 2027-03-02 01:00 CST  end
+
+    """
+
+  expect_answer(rules_with_split_of("4h"), week_off, long_day, CommandResult { stdout })
+}

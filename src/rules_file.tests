@@ -132,3 +132,11 @@ test "a clock can't name two split rests, even if they say the same" {
   expect mistake("{rests}\nclock c\nlimit 1h\ncounts drive\nreset by a, a, b")
     == "6: a clock can have only one split rest, but `a` and `b` are two"
 }
+
+test "a split rest's total is checked even if no clock names it, but its sleeper time isn't" {
+  clock = "clock b\nlimit 1h\ncounts drive"
+  parts = "of off in two parts of 2h {each("", "with 1m of sleeper", "with 9h of sleeper")}"
+  expect mistake("rest a is 4h {parts}\n{clock}") == "none"
+  expect mistake("rest a is 3h59m {parts}\n{clock}")
+    == "1: rest `a` needs a total that's at least twice its part length"
+}
