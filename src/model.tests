@@ -434,7 +434,20 @@ fn World.schedule(self) -> CommandResult {
   CommandResult { exit_code, stdout: "{rows.join("\n")}\n" }
 }
 
+// The first split rest that's too short to hold two of its parts.
+fn World.short_split(self) -> Int? {
+  @splits.find_where(split => split.total - split.part < split.part)
+}
+
 fn World.expected(self) -> CommandResult {
+  if @short_split() is some(index) {
+    return CommandResult {
+      exit_code: 2,
+      stderr: "driveclock: rules:{@rests.size + index + 1}: "
+        + "rest `s{index}` needs a total that's at least twice its part length\n",
+    }
+  }
+
   @schedule() catch e {
     CommandResult { exit_code: 3, stderr: "driveclock: {e.why}\n" }
   }
@@ -444,14 +457,25 @@ fn without_padding(output: Str) -> Text {
   output.split('\n').map(line => line.words().list().join(" ")).join("\n")
 }
 
+fn expect_match(world: World) {
+  write_file("rules", world.rules_text())
+  write_file("history", world.history_text())
+  write_file("trip", world.trip_text())
+  actual = run_command("rules history trip")
+  expect CommandResult { ..actual, stdout: without_padding(actual.stdout) } == world.expected()
+}
+
 test "the command matches a slow model" (worlds: [World; 5]) with scenarios {
   scenarios.run(main.main, autostart: false, () => {
-    for world in worlds {
-      write_file("rules", world.rules_text())
-      write_file("history", world.history_text())
-      write_file("trip", world.trip_text())
-      actual = run_command("rules history trip")
-      expect CommandResult { ..actual, stdout: without_padding(actual.stdout) } == world.expected()
+    for drawn in worlds {
+      var world = copy drawn
+      expect_match(world)
+
+      // Refused rules are mended, so that every world's trip gets planned.
+      while world.short_split() is some(index) {
+        world.splits[index].total = 2 * world.splits[index].part
+        expect_match(world)
+      }
     }
   })
 }

@@ -294,7 +294,7 @@ fn Sketch.figures(self, unit: Int) -> List<Int> {
   if @split is some((total, stays, part, sleeper)) {
     clock.split = SplitRest {
       name: "s",
-      total: total * unit,
+      total: max(total, 2 * part) * unit,
       activities: stays.map(stay => activity_of(stay)),
       part: part * unit,
       sleeper: if sleeper is some(length) { length * unit } else { none },

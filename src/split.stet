@@ -12,7 +12,7 @@ pub data SplitRest {
   activities: List<Activity>,
   part: Length,
   sleeper: Length? = none,
-} where not activities.has(:drive)
+} where not activities.has(:drive), total >= 2 * part
 
 // The minutes of a log from index `start` up to `end`, and their longest unbroken sleeper time.
 pub spec data Stretch { start: Int, end: Int, sleep: Int }
