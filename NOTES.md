@@ -53,9 +53,9 @@ None.
 - A window rolls by the minute, not at midnight, and `1d` is always 24 hours.
 - Rules are refused if they have no clock, repeat a name or a clock's line, put `drive` in a rest,
   or give a clock a window that's no longer than its limit, which could never stop anyone.
-- A split rest's lengths aren't checked against each other, so a part or a `with` length may be
-  longer than the total. Its name can't also be an ordinary rest's. A `reset by` line may repeat it,
-  but two split rests with different names are refused there even if they say the same.
+- A split rest's `with` length isn't checked against its other lengths, so it may be longer than the
+  total. Its name can't also be an ordinary rest's. A `reset by` line may repeat it, but two split
+  rests with different names are refused there even if they say the same.
 - A history is refused if its times don't increase, or go past the trip's start. One that already
   breaks a limit is accepted, and so is an empty one.
 - Lines end with LF or CR LF. Any other line break inside a line, such as a lone CR, is refused,

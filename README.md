@@ -114,6 +114,7 @@ A full clock stops only driving. Work and waiting go on, and may take it past it
 - A second part may be the first of the next pair, and a part that also completed an ordinary rest
   still pairs. One part alone drops nothing, however long.
 - Ordinary rests and windows work alongside, and nothing dropped ever comes back.
+- A total that's less than twice the part length is refused, even if no clock names the rest.
 
 An inserted rest is one stretch. It may end on completing a pair, but goes on if driving is still
 forbidden. If no length of it would let the driver go on with a leg, the trip is refused.

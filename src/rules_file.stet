@@ -75,6 +75,12 @@ fn add_rest(edit line: Line, edit rules: Rules) {
     for word in ["two", "parts", "of"] { line.keyword(word) }
     part = line.length()
     sleeper = read_sleeper_time(edit line, activities)
+
+    // Any two parts would pass such a total. It's most likely a slip, such as 10m for 10h.
+    if length < 2 * part {
+      fail line.error("rest `{name}` needs a total that's at least twice its part length")
+    }
+
     rules.splits.push(SplitRest { name, total: length, activities, part, sleeper })
   } else {
     if line.accept("with") {
