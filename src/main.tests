@@ -353,7 +353,11 @@ test "a trip that can't be finished gets no schedule" with scenarios {
     write_file("rules", "clock total\nlimit 33h\ncounts drive")
     expect run_command(arguments) == refusal(
       3,
-      "clock `total` stops the driver at Mon 2027-03-01 08:15 CST, and no time off clears it",
+      "clock `total` stops the driver at Mon 2027-03-01 08:15 CST, and no time off clears it\n"
+        + "Warning: the history is too short for clock total, "
+        + "which is taken to be empty at Tue 2027-02-23 18:00 CST.\n"
+        + "Warning: the history stops at Sun 2027-02-28 17:00 CST, "
+        + "and the 13:00 until the trip starts is taken to be off.",
     )
 
     write_file("trip", "zone UTC\nstart 2027-03-02 00:00\ndrive 3000000d")
@@ -1064,4 +1068,73 @@ test "a split rest may be just as long as its two parts" with scenarios {
     """
 
   expect_answer(rules_with_split_of("4h"), week_off, long_day, CommandResult { stdout })
+}
+
+const bunk_rules =
+  "rest sleep is 8h of sleeper\nclock driving\nlimit 11h\ncounts drive\nreset by sleep"
+
+const slept = "zone America/Chicago\n2027-02-28 20:00 sleeper\n2027-03-01 06:00 sleeper"
+
+const stopped_at_five =
+  "clock `driving` stops the driver at Mon 2027-03-01 17:00 CST, and no time off clears it"
+
+test "a refusal says that the sleeper would finish the trip, even late" with scenarios {
+  last_step = each("", "appointment by 2027-03-01 18:00")
+  expect_answer(
+    bunk_rules,
+    slept,
+    "zone America/Chicago\nstart 2027-03-01 06:00\ndrive 12h\n{last_step}",
+    refusal(3, "{stopped_at_five}; the trip can be finished if it starts with sleeper"),
+  )
+}
+
+test "the sleeper isn't advised if another clock or the calendar would stop the trip"
+    with scenarios {
+  (clock, last_step) =
+    each(("clock load\nlimit 12h\ncounts drive\nreset by check", "drive 1m"), ("", "work 3000000d"))
+  expect_answer(
+    "rest check is 15m of work\n{bunk_rules}\n{clock}",
+    "zone UTC\n2027-02-28 12:00 work\n{slept}",
+    "zone America/Chicago\nstart 2027-03-01 06:00\ndrive 12h\n{last_step}",
+    refusal(3, stopped_at_five),
+  )
+}
+
+test "the sleeper is advised if it would have kept a clock from filling" with scenarios {
+  // Time off takes ten hours to clear `driving`, where the sleeper takes eight.
+  rules = """
+    rest night is 10h of off
+    rest check is 15m of work
+    {bunk_rules}, night
+    clock load
+    limit 32h
+    counts drive, off
+    reset by check
+    """
+
+  expect_answer(
+    rules,
+    "zone UTC\n2027-02-28 12:00 work\n{slept}",
+    "zone America/Chicago\nstart 2027-03-01 06:00\ndrive 13h",
+    refusal(
+      3,
+      "clock `load` stops the driver at Tue 2027-03-02 04:00 CST, and no time off clears it; "
+        + "the trip can be finished if it starts with sleeper",
+    ),
+  )
+}
+
+test "a refusal has the history's warnings, and none for a step" with scenarios {
+  first_step = each("", "work until 2027-03-01 06:00")
+  expect_answer(
+    "rest check is 15m of work\nclock load\nlimit 3h\ncounts drive\nreset by check",
+    "zone America/Chicago\n2027-02-28 06:00 work\n2027-02-28 10:00 drive",
+    "zone America/Chicago\nstart 2027-03-01 06:00\n{first_step}\ndrive 1h",
+    refusal(
+      3,
+      "clock `load` stops the driver at Mon 2027-03-01 06:00 CST, and no time off clears it\n"
+        + "Warning: the history stops at Sun 2027-02-28 10:00 CST, "
+        + "and the 20:00 until the trip starts is taken to be drive.",
+    ),
+  )
 }
