@@ -92,7 +92,7 @@ fn World.time_off(self) -> Doing {
   if @has_sleeper { :sleeper } else { :off }
 }
 
-type Impossible { why: Text }
+type Impossible { why: Text, blames_clock: Bool = false }
 
 fn hours(minutes: Int) -> Text { "{minutes / 60}:{(minutes % 60).zero_pad(2)}" }
 
@@ -313,6 +313,7 @@ fn World.drive(self, edit log: List<Doing>, length: Int, label: Str) -> List<Tex
         if log.size - start > 30 {
           fail Impossible {
             why: "clock `{name}` stops the driver at {@shown(start)}, and no time off clears it",
+            blames_clock: true,
           }
         }
 
@@ -434,6 +435,11 @@ fn World.schedule(self) -> CommandResult {
   CommandResult { exit_code, stdout: "{rows.join("\n")}\n" }
 }
 
+fn World.has_schedule(self) -> Bool {
+  _ = @schedule() catch _ { return false }
+  true
+}
+
 // The first split rest that's too short to hold two of its parts.
 fn World.short_split(self) -> Int? {
   @splits.find_where(split => split.total - split.part < split.part)
@@ -449,7 +455,17 @@ fn World.expected(self) -> CommandResult {
   }
 
   @schedule() catch e {
-    CommandResult { exit_code: 3, stderr: "driveclock: {e.why}\n" }
+    var lines: List<Text> = ["driveclock: {e.why}"]
+    if e.blames_clock {
+      in_sleeper = World { ..self, has_sleeper: true }
+      if in_sleeper.has_schedule() {
+        lines[0] += "; the trip can be finished if it starts with sleeper"
+      }
+
+      lines += @history_warnings(@history())
+    }
+
+    CommandResult { exit_code: 3, stderr: "{lines.join("\n")}\n" }
   }
 }
 
