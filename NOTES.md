@@ -21,6 +21,8 @@ None.
 12. A step with `until` ends exactly at its time, or takes no time if that has already come.
 13. My schedule warns me of every `work until` or `drive until` of which nothing is done, and of no
     other step.
+14. When a clock stops my trip, I get the history's warnings, and I'm told that the sleeper would save
+    the trip exactly when it would.
 
 ## Other rules
 - A full clock stops only driving. Work and waiting go on, and may take it past its limit.
@@ -46,10 +48,10 @@ None.
   declared rest. If another clock fills meanwhile, that clock gets a second row.
 - A rest is recognized by what the driver did, so 34 hours off also completes any shorter rest of `off`.
 - If a clock forbids driving in a leg (`drive LENGTH`) and no inserted rest can clear it, no schedule
-  is printed, and no warning about the history. The message names the first such clock, and the time
-  when driving was next due, which is later than when the clock filled if it did so in another step
-  or in another clock's rest. Its words "no time off clears it" are about the kind that this trip
-  inserts. If the rest of the leg wouldn't fit in the calendar anyway, the message says that instead.
+  is printed. The message names the first such clock, and the time when driving was next due, which
+  is later than when the clock filled if it did so in another step or in another clock's rest. Its
+  words "no time off clears it" are about the kind that this trip inserts. If the rest of the leg
+  wouldn't fit in the calendar anyway, the message says that instead, with no advice or warnings.
 - A window rolls by the minute, not at midnight, and `1d` is always 24 hours.
 - Rules are refused if they have no clock, repeat a name or a clock's line, put `drive` in a rest,
   or give a clock a window that's no longer than its limit, which could never stop anyone.
@@ -65,4 +67,4 @@ None.
 - Times run from 0000-01-02 to the start of 9999-12-31, in UTC. There's no other limit on a trip's
   length. Legs, `drive until` steps and their forced rests take a few seconds for each century that
   they cover, and each row takes about 0.6 KB. The length of a history's line or of any other step
-  costs nothing.
+  costs nothing. A refusal that blames a clock takes as long as planning the trip with the sleeper.

@@ -140,7 +140,7 @@ warning:
     2027-02-28 17:00 off
     2027-03-01 06:00 off
 
-A refused trip prints no warning of either kind.
+If a clock stops the trip, both kinds of warning follow the error, on standard error.
 
 ### Trip
 
@@ -187,6 +187,9 @@ last, in the trip's order, and don't change the exit code. No other step has one
 Inserted rests are `off`, unless the trip begins `start TIME with sleeper`, which makes them all
 `sleeper`. Written steps keep their own activity. An `appointment at` or `appointment from` may add
 `resting`, before any label. Its wait is then `off` or `sleeper`, as inserted rests are.
+
+If a clock stops a trip that would get a schedule `with sleeper`, even a late one, the error ends
+"; the trip can be finished if it starts with sleeper".
 
 ## What's proved and what's tested
 

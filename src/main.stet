@@ -6,10 +6,11 @@ must not panic
 import cli
 import io
 import system
+import unix { Stderr }
 import ./history
 import ./history_file
-import ./local_time { format_instant }
 import ./planner
+import ./refusal { Refusal }
 import ./report
 import ./rules_file
 import ./schedule { Stage, is_planned }
@@ -26,7 +27,7 @@ data Options {
 Options is cli.Cli { rules as "RULES", history as "HISTORY", trip as "TRIP" }
 
 // The ways that a run can fail. Each one holds the message for the user.
-type Failure = bad_input(Text) | impossible_trip(Text) | lost_output(Text)
+type Failure = bad_input(Text) | impossible_trip(Refusal) | lost_output(Text)
 
 fn load<T: Owned>(file: cli.File, parse: fn(Str) -> T fails SourceError) -> T {
   text = io.read_text(file.path()) catch e { fail Failure.bad_input("{e.unquoted()}") }
@@ -77,15 +78,12 @@ fn run(options: Options) -> Bool {
   changes = load(options.history, text => history_file.parse(text, trip.start))
 
   before = history.replay(rules, changes, trip.start)
+  gap = history.gap(changes, trip.start)
   var book = copy before
   stages = planner.plan(edit book, trip.steps, trip.time_off) catch e {
-    fail Failure.impossible_trip(match e {
-      :stuck(clock, at) => "clock `{clock}` stops the driver at {format_instant(at, trip.zone)}, and no time off clears it"
-      :past_calendar => "the trip runs past the end of the calendar"
-    })
+    fail Failure.impossible_trip(refusal.explain(e, before, gap, trip))
   }
 
-  gap = history.gap(changes, trip.start)
   io.with_stdout(print => print(report.format(before, gap, stages, trip.zone))) catch e {
     fail Failure.lost_output("the output is incomplete: {e.text()}")
   }
@@ -96,6 +94,13 @@ fn run(options: Options) -> Bool {
 // Prints the message on standard error, with any control characters escaped, and returns the code.
 fn report_error(exit_code: u8, message: Str) -> u8 {
   io.report(exit_code, "driveclock: {system.unquoted_line(message)}")
+}
+
+// The warnings are safe to print as they are. If they're lost, there's nowhere left to say so.
+fn report_refusal(refused: Refusal) -> u8 {
+  exit_code = report_error(3, refused.message)
+  _ = Stderr.write(refused.warnings)
+  exit_code
 }
 
 fn main() -> u8 {
@@ -113,7 +118,7 @@ fn main() -> u8 {
   is_on_time = run(options) catch failure {
     return match failure {
       :bad_input(message) => report_error(2, message)
-      :impossible_trip(message) => report_error(3, message)
+      :impossible_trip(refused) => report_refusal(refused)
       :lost_output(message) => report_error(4, message)
     }
   }

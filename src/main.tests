@@ -608,7 +608,9 @@ test "a trip is refused if what's between the parts would still fill the clock" 
     "zone UTC\nstart 2027-03-01 06:00 with sleeper\ndrive 12h",
     refusal(
       3,
-      "clock `driving` stops the driver at Mon 2027-03-01 17:00 UTC, and no time off clears it",
+      "clock `driving` stops the driver at Mon 2027-03-01 17:00 UTC, and no time off clears it\n"
+        + "Warning: the history is too short for clock driving, "
+        + "which is taken to be empty at Mon 2027-03-01 01:00 UTC.",
     ),
   )
 }

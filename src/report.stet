@@ -101,7 +101,7 @@ fn appointment_table(stages: [Stage], home: Zone) -> Text {
 
 // A clock may read too low if the history doesn't settle it, or stops before the trip starts. The
 // dispatcher has to know of both.
-fn history_warnings(before: Logbook, gap: Gap?, home: Zone) -> Text {
+pub fn history_warnings(before: Logbook, gap: Gap?, home: Zone) -> Text {
   claim every clock in before.rules.clocks {
     settles(before.log, clock) or result.contains(clock_warning(clock, before.began, home))
   }
