@@ -243,7 +243,10 @@ These are proved of the command:
   the minutes between them, and the activity that the clocks counted then.
 - A step gets a warning exactly when it's a `work until` or `drive until` with no minute of its
   activity. The report ends with the warnings for clocks, for assumed time and for steps, in that order.
-- No rest that it accepts includes driving, and no two clocks share a name.
+- A refusal that blames a clock advises the sleeper exactly when the trip could be finished with it.
+  It comes with the warnings about the history that a report would have had, and no others.
+- No rest that it accepts includes driving, no split rest's total is less than twice its part length,
+  and no two clocks share a name.
 - No input makes it panic. It can still run out of memory, on a schedule with millions of rows.
 
 The definitions are in src/rules.stet, src/split.stet, src/schedule.stet and src/journey.stet.

@@ -64,6 +64,20 @@ fn run(options: Options) -> Bool {
     }
   }
 
+  // A refusal explains the planner's error, for the same three files.
+  claim if fails :impossible_trip(refused) {
+    any refusal.explain(error, before, gap, trip) returned explained {
+      refused == explained
+        and (any planner.plan(_, _, _) failed cause { cause == error })
+        and (any rules_file.parse(_) returned rules { before.rules == rules })
+        and (any trip_file.parse(_) returned parsed { identical(trip, parsed) })
+        and any history_file.parse(_, _) returned changes {
+          identical(before, history.replay(before.rules, changes, trip.start))
+            and gap == history.gap(changes, trip.start)
+        }
+    }
+  }
+
   // It fails only for these causes, and blames the right one.
   claim (fails :bad_input(_))
     == (io.read_text failed _
@@ -113,6 +127,9 @@ fn main() -> u8 {
   claim if run failed :bad_input(_) { result == 2 }
   claim if run failed :lost_output(_) { result == 4 }
   claim (result == 3) == (planner.plan failed _)
+  claim after run(_) failed :impossible_trip(refused) {
+    report_error(_, refused.message) called and Stderr.write(refused.warnings.bytes) called
+  }
 
   options = cli.read<Options>("driveclock") catch e { return cli.report(e) }
   is_on_time = run(options) catch failure {
