@@ -365,9 +365,25 @@ test "a trip that can't be finished gets no schedule" with scenarios {
   })
 }
 
+test "the help is printed on standard output" with scenarios {
+  stdout = """
+    usage: driveclock RULES HISTORY TRIP
+    Plans a truck trip, and inserts the rests that the company's limits require.
+      RULES    the safety office's clocks and rests
+      HISTORY  what the driver did before the trip
+      TRIP     the legs, work and appointments to plan
+      -h, --help
+
+    """
+
+  command = each("--help", "-h", "{arguments} --help")
+  with_tool(() => { expect run_command(command) == CommandResult { stdout } })
+}
+
 test "a reader that goes away ends the tool with 141" with scenarios {
+  command = each(arguments, "--help")
   with_tool(() => {
-    process = start_command(arguments)
+    process = start_command(command)
     process.close_output()
     expect process.wait_for_exit(1m) == 141
   })

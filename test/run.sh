@@ -52,6 +52,11 @@ expect_text err 'the output is incomplete'
 expect_exit 0 "$PROGRAM" --help
 expect_text out usage
 
+for option in --help -h; do
+  expect_exit 4 sh -c '"$PROGRAM" "$1" > /dev/full' sh "$option"
+  expect_text err 'the output is incomplete'
+done
+
 # The printed pieces of a leg that takes a century still add up.
 write_trip 'drive 320000h1m'
 expect_exit 0 "$PROGRAM" rules history trip
