@@ -131,6 +131,12 @@ fn main() -> u8 {
     report_error(_, refused.message) called and Stderr.write(refused.warnings.bytes) called
   }
 
+  // Lost output always exits with 4. So the cli library, which wouldn't tell, mustn't print any.
+  claim (result == 4) == (io.with_stdout failed _)
+  claim never uses Stdout except [io.with_stdout, cli.read, cli.report]
+  claim before cli.read(prints_help: prints) { not prints }
+  claim before cli.report(error) { error.reason != :help }
+
   options = cli.read<Options>("driveclock") catch e { return cli.report(e) }
   is_on_time = run(options) catch failure {
     return match failure {
