@@ -235,7 +235,7 @@ These are proved of the command:
   with 0 if every appointment is kept, and with 1 if not. It exits with 3 exactly when planning
   gives up.
 - Once it accepts the command line, it fails in only two other ways: with 2 if a file can't be read
-  or parsed, and with 4 if writing the output fails.
+  or parsed, and with 4 if writing the output fails. Lost help exits with 4 too.
 - A clock gets a warning unless the history covers one of its ordinary rests, a complete pair of its
   split rest, or its whole window. Time assumed after the last line counts as history here. If a
   clock gets no warning, nothing that the driver did before the history can make it read too low.

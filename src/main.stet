@@ -37,6 +37,12 @@ fn load<T: Owned>(file: cli.File, parse: fn(Str) -> T fails SourceError) -> T {
   }
 }
 
+fn print(text: Str) {
+  io.with_stdout(add => add(text)) catch e {
+    fail Failure.lost_output("the output is incomplete: {e.text()}")
+  }
+}
+
 spec fn keeps_appointments(stages: [Stage]) -> Bool {
   every stage in stages {
     if stage.step.task is :appointment(slot) { stage.start <= slot.closes }
@@ -98,10 +104,7 @@ fn run(options: Options) -> Bool {
     fail Failure.impossible_trip(refusal.explain(e, before, gap, trip))
   }
 
-  io.with_stdout(print => print(report.format(before, gap, stages, trip.zone))) catch e {
-    fail Failure.lost_output("the output is incomplete: {e.text()}")
-  }
-
+  print(report.format(before, gap, stages, trip.zone))
   stages.all(stage => stage.lateness() is none)
 }
 
@@ -110,11 +113,18 @@ fn report_error(exit_code: u8, message: Str) -> u8 {
   io.report(exit_code, "driveclock: {system.unquoted_line(message)}")
 }
 
-// The warnings are safe to print as they are. If they're lost, there's nowhere left to say so.
-fn report_refusal(refused: Refusal) -> u8 {
-  exit_code = report_error(3, refused.message)
-  _ = Stderr.write(refused.warnings)
-  exit_code
+fn report_failure(failure: Failure) -> u8 {
+  match failure {
+    :bad_input(message) => report_error(2, message)
+    :impossible_trip(refused) => {
+      exit_code = report_error(3, refused.message)
+
+      // These are safe to print as they are. If they're lost, there's nowhere left to say so.
+      _ = Stderr.write(refused.warnings)
+      exit_code
+    }
+    :lost_output(message) => report_error(4, message)
+  }
 }
 
 fn main() -> u8 {
@@ -137,14 +147,13 @@ fn main() -> u8 {
   claim before cli.read(prints_help: prints) { not prints }
   claim before cli.report(error) { error.reason != :help }
 
-  options = cli.read<Options>("driveclock") catch e { return cli.report(e) }
-  is_on_time = run(options) catch failure {
-    return match failure {
-      :bad_input(message) => report_error(2, message)
-      :impossible_trip(refused) => report_refusal(refused)
-      :lost_output(message) => report_error(4, message)
-    }
+  options = cli.read<Options>("driveclock", prints_help: false) catch e {
+    if e.reason != :help { return cli.report(e) }
+    help = e.help.map(line => "{line.unquoted()}\n").join("")
+    print(help) catch failure { return report_failure(failure) }
+    return 0
   }
 
+  is_on_time = run(options) catch failure { return report_failure(failure) }
   if is_on_time { 0 } else { 1 }
 }
