@@ -106,3 +106,14 @@ printf '%s\n' 'zone UTC' '2027-02-28 20:00 drive' '2027-03-01 01:00 off' > histo
 write_trip 'drive 7h'
 expect_exit 3 timeout 10 "$PROGRAM" rules history trip
 expect_text err 'stops the driver at Mon 2027-03-01 12:00 UTC'
+
+# The sleeper is advised for a century that it would finish, and the history's warning comes next.
+printf '%s\n' 'rest sleep is 8h of sleeper' 'clock driving' 'limit 11h' 'counts drive' 'reset by sleep' > rules
+printf '%s\n' 'zone UTC' '2027-02-28 20:00 sleeper' > history
+write_trip 'drive 500000h'
+expect_exit 3 "$PROGRAM" rules history trip
+diff /dev/null out
+diff - err <<'END'
+driveclock: clock `driving` stops the driver at Mon 2027-03-01 17:00 UTC, and no time off clears it; the trip can be finished if it starts with sleeper
+Warning: the history stops at Sun 2027-02-28 20:00 UTC, and the 10:00 until the trip starts is taken to be sleeper.
+END
