@@ -64,6 +64,7 @@ None.
   even in a comment or a label.
 - A local time that daylight saving skips or repeats is refused. For a repeated one, the error says
   to give the line's times under `zone UTC`, and then to repeat the zone in force, as it was written.
+  Doing that for the `start` line shows the whole schedule in UTC.
 - Times run from 0000-01-02 to the start of 9999-12-31, in UTC. There's no other limit on a trip's
   length. Legs, `drive until` steps and their forced rests take a few seconds for each century that
   they cover, and each row takes about 0.6 KB. The length of a history's line or of any other step

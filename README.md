@@ -242,9 +242,9 @@ These are proved of the command:
 - If the history's last timed line is before the trip's start, the report has a warning for exactly
   the minutes between them, and the activity that the clocks counted then.
 - A step gets a warning exactly when it's a `work until` or `drive until` with no minute of its
-  activity. The report ends with the warnings for clocks, for assumed time and for steps, in that order.
+  activity. The report ends with the warnings for clocks, then assumed time, and then steps.
 - A refusal that blames a clock advises the sleeper exactly when the trip could be finished with it.
-  It comes with the warnings about the history that a report would have had, and no others.
+  It comes with the warnings about the history that a report would have had.
 - No rest that it accepts includes driving, no split rest's total is less than twice its part length,
   and no two clocks share a name.
 - No input makes it panic. It can still run out of memory, on a schedule with millions of rows.
@@ -260,7 +260,8 @@ Reading and printing are only tested:
 - Which files and command lines are accepted. For example, `EST` and `MST` are the only names in the
   time zone database that are refused.
 - That time zones are converted correctly.
-- That the tables, warnings and error messages show the right words and figures, with no row left out.
+- That the tables, warnings, error messages and help show the right words and figures, with no row
+  left out and nothing added.
 
 src/model.tests runs the command on generated files, and compares its exit code, its errors and all
 of its output but the padding with a slow, separate model. It draws every kind of step, split

@@ -32,12 +32,12 @@ pub data Undone { activity: Activity, end: Instant, label: Text, reached: Instan
 
 // Returns none for any other step. Waiting or time off that's left out is no job left undone.
 pub fn Stage.undone(self) -> Undone? {
-  claim match @step.task {
-    :spend_until(activity, end)
-      if activity is :work | :drive
-        and @spans.sum(span => if span.activity == activity { span.length } else { 0 })
-          == 0 => result == Undone { activity, end, label: @step.label, reached: @start }
-    else => result is none
+  claim (result is not none)
+    == (@step.task is :spend_until(activity, _)
+      and activity is :work | :drive
+      and @spans.sum(span => if span.activity == activity { span.length } else { 0 }) == 0)
+  claim if result is some(undone) and @step.task is :spend_until(activity, end) {
+    undone == Undone { activity, end, label: @step.label, reached: @start }
   }
 
   :spend_until(activity, end) = @step.task else return none
