@@ -1,87 +1,50 @@
 // These tests run the real main on a simulated machine.
 import server/scenarios { CommandResult, run_command, start_command, write_file }
-
-const example_rules: Str = embed "../examples/company.rules"
-const example_history: Str = embed "../examples/dana.history"
-const example_trip: Str = embed "../examples/salt-lake.trip"
-const example_schedule: Str = embed "../examples/salt-lake.schedule"
-
-const sleeper_rules: Str = embed "../examples/sleeper.rules"
-const sleeper_history: Str = embed "../examples/lee.history"
-const sleeper_trip: Str = embed "../examples/dallas.trip"
-const sleeper_schedule: Str = embed "../examples/dallas.schedule"
-
-const two_clocks = """
-  rest overnight is 10h of off
-  rest restart is 34h of off
-  clock driving
-    limit 11h
-    counts drive
-    reset by overnight
-  clock cycle
-    limit 70h
-    counts drive, work, wait
-    window 8d
-    reset by restart
-  """
-
-const arguments = "rules history trip"
-
-// Runs a test's commands on a machine that starts with the example's files.
-fn with_tool(scene: fn()) {
-  scenarios.run(
-    main,
-    autostart: false,
-    files: [("rules", example_rules), ("history", example_history), ("trip", example_trip)],
-    scene,
-  )
+import ./command/fixtures {
+  company_rules, daily_rules, dallas_schedule, dallas_trip, dana_history, driving_and_cycle_rules,
+  lee_history, off_11h_utc, off_35h_utc, off_9d_chicago, salt_lake_schedule, salt_lake_trip,
+  sleeper_10h_chicago, sleeper_rules, split_rules,
 }
-
-fn refusal(exit_code: u8, message: Str) -> CommandResult {
-  CommandResult { exit_code, stderr: "driveclock: {message}\n" }
+import ./command/tool {
+  arguments, expect_answer, input_error, refusal, with_example_files, with_files,
 }
 
 test "the example misses an appointment" with scenarios {
-  with_tool(() => {
-    expect run_command(arguments) == CommandResult { exit_code: 1, stdout: example_schedule }
-  })
+  answer = CommandResult { exit_code: 1, stdout: salt_lake_schedule }
+  expect_answer(company_rules, dana_history, salt_lake_trip, answer)
 }
 
 test "a rest keeps its full length when daylight saving time begins" with scenarios {
-  with_tool(() => {
-    write_file("history", "zone America/Chicago\n2027-03-11 00:00 off\n2027-03-13 09:00 drive")
-    write_file(
-      "trip",
-      """
-        zone America/Chicago
-        start 2027-03-13 20:00
-        drive 1h
-        appointment by 2027-03-14 08:00
-        """,
-    )
+  history = "zone America/Chicago\n2027-03-11 00:00 off\n2027-03-13 09:00 drive"
 
-    stdout = """
-      Time                      Activity  Length  stint  driving  shift  cycle  Note
-      Limits                                       8:00    11:00  14:00  70:00
-      Before the trip                             11:00    11:00  11:00  11:00
-      Sat 2027-03-13 20:00 CST  off        10:00   0:00     0:00   0:00  11:00  rest forced by stint, driving
-      Sun 2027-03-14 07:00 CDT  drive       1:00   1:00     1:00   1:00  12:00
-      Sun 2027-03-14 08:00 CDT  end
+  trip = """
+    zone America/Chicago
+    start 2027-03-13 20:00
+    drive 1h
+    appointment by 2027-03-14 08:00
+    """
 
-      Appointment  Due by                    Arrival                   Result
-      No. 1        Sun 2027-03-14 08:00 CDT  Sun 2027-03-14 08:00 CDT  kept
+  stdout = """
+    Time                      Activity  Length  stint  driving  shift  cycle  Note
+    Limits                                       8:00    11:00  14:00  70:00
+    Before the trip                             11:00    11:00  11:00  11:00
+    Sat 2027-03-13 20:00 CST  off        10:00   0:00     0:00   0:00  11:00  rest forced by stint, driving
+    Sun 2027-03-14 07:00 CDT  drive       1:00   1:00     1:00   1:00  12:00
+    Sun 2027-03-14 08:00 CDT  end
 
-      Warning: the history stops at Sat 2027-03-13 09:00 CST, and the 11:00 until the trip starts is taken to be drive.
+    Appointment  Due by                    Arrival                   Result
+    No. 1        Sun 2027-03-14 08:00 CDT  Sun 2027-03-14 08:00 CDT  kept
 
-      """
+    Warning: the history stops at Sat 2027-03-13 09:00 CST, and the 11:00 until the trip starts is taken to be drive.
 
-    expect run_command(arguments) == CommandResult { stdout }
-  })
+    """
+
+  expect_answer(company_rules, history, trip, CommandResult { stdout })
 }
 
 test "a history that doesn't settle a clock gets a warning" with scenarios {
-  with_tool(() => {
-    write_file("history", "zone America/Chicago\n2027-02-28 20:00 off")
+  history = "zone America/Chicago\n2027-02-28 20:00 off"
+  with_files(company_rules, history, salt_lake_trip, () => {
     warnings =
       run_command(arguments).stdout.lines().filter(line => line.starts_with("Warning")).join("\n")
     expect warnings
@@ -93,8 +56,7 @@ test "a history that doesn't settle a clock gets a warning" with scenarios {
 }
 
 test "an empty history gets a warning for every clock" with scenarios {
-  with_tool(() => {
-    write_file("history", "")
+  with_files(company_rules, "", salt_lake_trip, () => {
     warnings = ["stint", "driving", "shift", "cycle"].map(name => {
       "Warning: the history is too short for clock {name}, "
         + "which is taken to be empty at Mon 2027-03-01 06:00 CST.\n"
@@ -125,244 +87,214 @@ test "a stale history gets a warning, until a line at the start confirms it" wit
   warning = "Warning: the history stops at Sun 2027-02-28 17:00 CST, "
     + "and the 37:00 until the trip starts is taken to be off."
 
-  with_tool(() => {
-    write_file("rules", two_clocks)
-    write_file("trip", "zone America/Chicago\nstart 2027-03-02 06:00\ndrive 2h \"to Joliet\"")
-    for untimed in ["", "zone UTC", "# 2027-03-02 06:00 off"] {
-      write_file("history", "{stale}\n{untimed}")
-      expect run_command(arguments) == CommandResult { stdout: "{timetable}\n{warning}\n" }
-    }
-
-    write_file("history", "{stale}\n2027-03-02 06:00 off")
-    expect run_command(arguments) == CommandResult { stdout: timetable }
-  })
+  (last_line, stdout) = each(
+    ("", "{timetable}\n{warning}\n"),
+    ("zone UTC", "{timetable}\n{warning}\n"),
+    ("# 2027-03-02 06:00 off", "{timetable}\n{warning}\n"),
+    ("2027-03-02 06:00 off", "{timetable}"),
+  )
+  trip = "zone America/Chicago\nstart 2027-03-02 06:00\ndrive 2h \"to Joliet\""
+  expect_answer(driving_and_cycle_rules, "{stale}\n{last_line}", trip, CommandResult { stdout })
 }
 
 test "one assumed minute gets the last warning, in the schedule's zone" with scenarios {
-  with_tool(() => {
-    write_file("rules", two_clocks)
-    write_file(
-      "history",
-      """
-        zone America/New_York
-        2027-03-01 04:00 drive
-        2027-03-01 06:00 work
-        2027-03-01 06:59 work
-        """,
-    )
-    write_file(
-      "trip",
-      """
-        zone America/Chicago
-        start 2027-03-01 06:00
-        drive 1h
-        appointment by 2027-03-01 06:45 "Joliet pickup"
-        """,
-    )
+  history = """
+    zone America/New_York
+    2027-03-01 04:00 drive
+    2027-03-01 06:00 work
+    2027-03-01 06:59 work
+    """
 
-    stdout = """
-      Time                      Activity  Length  driving  cycle  Note
-      Limits                                        11:00  70:00
-      Before the trip                                2:00   3:00
-      Mon 2027-03-01 06:00 CST  drive       1:00     3:00   4:00
-      Mon 2027-03-01 07:00 CST  end
+  trip = """
+    zone America/Chicago
+    start 2027-03-01 06:00
+    drive 1h
+    appointment by 2027-03-01 06:45 "Joliet pickup"
+    """
 
-      Appointment    Due by                    Arrival                   Result
-      Joliet pickup  Mon 2027-03-01 06:45 CST  Mon 2027-03-01 07:00 CST  MISSED by 0:15
+  stdout = """
+    Time                      Activity  Length  driving  cycle  Note
+    Limits                                        11:00  70:00
+    Before the trip                                2:00   3:00
+    Mon 2027-03-01 06:00 CST  drive       1:00     3:00   4:00
+    Mon 2027-03-01 07:00 CST  end
 
-      Warning: the history is too short for clock driving, which is taken to be empty at Mon 2027-03-01 03:00 CST.
-      Warning: the history is too short for clock cycle, which is taken to be empty at Mon 2027-03-01 03:00 CST.
-      Warning: the history stops at Mon 2027-03-01 05:59 CST, and the 0:01 until the trip starts is taken to be work.
+    Appointment    Due by                    Arrival                   Result
+    Joliet pickup  Mon 2027-03-01 06:45 CST  Mon 2027-03-01 07:00 CST  MISSED by 0:15
 
-      """
+    Warning: the history is too short for clock driving, which is taken to be empty at Mon 2027-03-01 03:00 CST.
+    Warning: the history is too short for clock cycle, which is taken to be empty at Mon 2027-03-01 03:00 CST.
+    Warning: the history stops at Mon 2027-03-01 05:59 CST, and the 0:01 until the trip starts is taken to be work.
 
-    expect run_command(arguments) == CommandResult { exit_code: 1, stdout }
-  })
+    """
+
+  expect_answer(driving_and_cycle_rules, history, trip, CommandResult { exit_code: 1, stdout })
 }
 
 test "the assumed time is what really passes when daylight saving time begins" with scenarios {
-  with_tool(() => {
-    write_file("rules", two_clocks)
-    write_file(
-      "history",
-      """
-        zone America/Chicago
-        2027-03-11 18:00 off
-        2027-03-13 09:00 drive
-        2027-03-13 20:00 off
-        """,
-    )
-    write_file("trip", "zone America/Chicago\nstart 2027-03-14 06:00\ndrive 2h")
+  history = """
+    zone America/Chicago
+    2027-03-11 18:00 off
+    2027-03-13 09:00 drive
+    2027-03-13 20:00 off
+    """
 
-    stdout = """
-      Time                      Activity  Length  driving  cycle  Note
-      Limits                                        11:00  70:00
-      Before the trip                               11:00  11:00
-      Sun 2027-03-14 06:00 CDT  off         1:00     0:00  11:00  rest forced by driving
-      Sun 2027-03-14 07:00 CDT  drive       2:00     2:00  13:00
-      Sun 2027-03-14 09:00 CDT  end
+  trip = "zone America/Chicago\nstart 2027-03-14 06:00\ndrive 2h"
 
-      Warning: the history stops at Sat 2027-03-13 20:00 CST, and the 9:00 until the trip starts is taken to be off.
+  stdout = """
+    Time                      Activity  Length  driving  cycle  Note
+    Limits                                        11:00  70:00
+    Before the trip                               11:00  11:00
+    Sun 2027-03-14 06:00 CDT  off         1:00     0:00  11:00  rest forced by driving
+    Sun 2027-03-14 07:00 CDT  drive       2:00     2:00  13:00
+    Sun 2027-03-14 09:00 CDT  end
 
-      """
+    Warning: the history stops at Sat 2027-03-13 20:00 CST, and the 9:00 until the trip starts is taken to be off.
 
-    expect run_command(arguments) == CommandResult { stdout }
-  })
+    """
+
+  expect_answer(driving_and_cycle_rules, history, trip, CommandResult { stdout })
 }
 
 test "a history with no timed line is too short, but isn't stale" with scenarios {
-  with_tool(() => {
-    write_file("rules", two_clocks)
-    write_file("history", "zone America/Chicago")
-    write_file("trip", "zone America/Chicago\nstart 2027-03-01 06:00\ndrive 1h")
+  history = "zone America/Chicago"
 
-    stdout = """
-      Time                      Activity  Length  driving  cycle  Note
-      Limits                                        11:00  70:00
-      Before the trip                                0:00   0:00
-      Mon 2027-03-01 06:00 CST  drive       1:00     1:00   1:00
-      Mon 2027-03-01 07:00 CST  end
+  trip = "zone America/Chicago\nstart 2027-03-01 06:00\ndrive 1h"
 
-      Warning: the history is too short for clock driving, which is taken to be empty at Mon 2027-03-01 06:00 CST.
-      Warning: the history is too short for clock cycle, which is taken to be empty at Mon 2027-03-01 06:00 CST.
+  stdout = """
+    Time                      Activity  Length  driving  cycle  Note
+    Limits                                        11:00  70:00
+    Before the trip                                0:00   0:00
+    Mon 2027-03-01 06:00 CST  drive       1:00     1:00   1:00
+    Mon 2027-03-01 07:00 CST  end
 
-      """
+    Warning: the history is too short for clock driving, which is taken to be empty at Mon 2027-03-01 06:00 CST.
+    Warning: the history is too short for clock cycle, which is taken to be empty at Mon 2027-03-01 06:00 CST.
 
-    expect run_command(arguments) == CommandResult { stdout }
-  })
+    """
+
+  expect_answer(driving_and_cycle_rules, history, trip, CommandResult { stdout })
 }
 
 test "a rest or a clock may still be named sleeper" with scenarios {
-  with_tool(() => {
-    write_file("rules", example_rules.replace("overnight", "sleeper").replace("driving", "sleeper"))
-    stdout = example_schedule.replace("driving", "sleeper")
-    expect run_command(arguments) == CommandResult { exit_code: 1, stdout }
-  })
+  rules = company_rules.replace("overnight", "sleeper").replace("driving", "sleeper")
+  stdout = salt_lake_schedule.replace("driving", "sleeper")
+  expect_answer(rules, dana_history, salt_lake_trip, CommandResult { exit_code: 1, stdout })
 }
 
 test "a label or a name can't hide a warning with a terminal escape" with scenarios {
-  with_tool(() => {
-    conceal = "\u{1b}[8m"
-    write_file("rules", "clock a{conceal}\nlimit 8h\ncounts drive")
-    write_file("history", "")
-    write_file(
-      "trip",
-      "zone UTC\nstart 2027-03-01 06:00\nappointment at 2027-03-01 07:00 \"{conceal}\"\n"
-        + "work until 2027-03-01 07:00 \"{conceal}\"",
-    )
+  conceal = "\u{1b}[8m"
+  trip = """
+    zone UTC
+    start 2027-03-01 06:00
+    appointment at 2027-03-01 07:00 "{conceal}"
+    work until 2027-03-01 07:00 "{conceal}"
+    """
+
+  with_files("clock a{conceal}\nlimit 8h\ncounts drive", "", trip, () => {
     stdout = run_command(arguments).stdout
     expect stdout.contains("Warning") and not stdout.contains("\u{1b}")
   })
 }
 
 test "a mistake in the input names its file and line" with scenarios {
-  with_tool(() => {
+  with_example_files(() => {
     expect run_command("trip history rules")
-      == refusal(2, "trip:1: expected `rest` or `clock`, but found `zone`")
-    expect run_command("rules lost trip") == refusal(2, "lost: no such file or folder")
+      == input_error("trip:1: expected `rest` or `clock`, but found `zone`")
+    expect run_command("rules lost trip") == input_error("lost: no such file or folder")
     expect run_command("rules trip").exit_code == 2
 
     write_file("rules", "")
-    expect run_command(arguments) == refusal(2, "rules: there are no clocks")
+    expect run_command(arguments) == input_error("rules: there are no clocks")
   })
 }
 
 test "EST and MST are refused like CST and PST, wherever a zone is named" with scenarios {
   name = each("EST", "MST", "CST", "PST", "est", "Mst")
   (file, text, number) = each(
-    ("history", "zone {name}\n{example_history}", 1),
-    ("history", "{example_history}zone {name}# Unused.", 15),
-    ("trip", example_trip.replace("America/Chicago", name), 1),
-    ("trip", example_trip.replace("America/Denver", name), 8),
+    ("history", "zone {name}\n{dana_history}", 1),
+    ("history", "{dana_history}zone {name}# Unused.", 15),
+    ("trip", salt_lake_trip.replace("America/Chicago", name), 1),
+    ("trip", salt_lake_trip.replace("America/Denver", name), 8),
   )
-  with_tool(() => {
+  with_example_files(() => {
     write_file(file, text)
-    expect run_command(arguments) == refusal(
-      2,
-      "{file}:{number}: expected a time zone such as America/Chicago or UTC, but found `{name}`",
+    expect run_command(arguments) == input_error(
+      "{file}:{number}: expected a time zone such as America/Chicago or UTC, but found `{name}`"
     )
   })
 }
 
 test "Phoenix still shows MST, and is an hour behind Albuquerque in July" with scenarios {
-  with_tool(() => {
-    write_file("rules", two_clocks)
-    write_file("history", "zone America/Phoenix\n2027-06-28 18:00 off\n2027-07-01 06:00 drive")
-    write_file(
-      "trip",
-      """
-        zone America/Phoenix
-        start 2027-07-01 06:00
-        drive 7h30m
-        zone America/Denver
-        appointment by 2027-07-01 14:00 "Albuquerque drop"
-        """,
-    )
+  history = "zone America/Phoenix\n2027-06-28 18:00 off\n2027-07-01 06:00 drive"
 
-    stdout = """
-      Time                      Activity  Length  driving  cycle  Note
-      Limits                                        11:00  70:00
-      Before the trip                                0:00   0:00
-      Thu 2027-07-01 06:00 MST  drive       7:30     7:30   7:30
-      Thu 2027-07-01 13:30 MST  end
+  trip = """
+    zone America/Phoenix
+    start 2027-07-01 06:00
+    drive 7h30m
+    zone America/Denver
+    appointment by 2027-07-01 14:00 "Albuquerque drop"
+    """
 
-      Appointment       Due by                    Arrival                   Result
-      Albuquerque drop  Thu 2027-07-01 13:00 MST  Thu 2027-07-01 13:30 MST  MISSED by 0:30
+  stdout = """
+    Time                      Activity  Length  driving  cycle  Note
+    Limits                                        11:00  70:00
+    Before the trip                                0:00   0:00
+    Thu 2027-07-01 06:00 MST  drive       7:30     7:30   7:30
+    Thu 2027-07-01 13:30 MST  end
 
-      """
+    Appointment       Due by                    Arrival                   Result
+    Albuquerque drop  Thu 2027-07-01 13:00 MST  Thu 2027-07-01 13:30 MST  MISSED by 0:30
 
-    expect run_command(arguments) == CommandResult { exit_code: 1, stdout }
-  })
+    """
+
+  expect_answer(driving_and_cycle_rules, history, trip, CommandResult { exit_code: 1, stdout })
 }
 
 test "a comment that ends with a lone carriage return doesn't hide a clock" with scenarios {
-  with_tool(() => {
-    pasted = "# From the insurer.\rclock leg\rlimit 4h\rcounts drive\rreset by break\r"
-    write_file("rules", example_rules + pasted)
-    expect run_command(arguments)
-      == refusal(2, "rules:27: this line has a line break that isn't LF or CR LF")
-  })
+  pasted = "# From the insurer.\rclock leg\rlimit 4h\rcounts drive\rreset by break\r"
+  answer = input_error("rules:27: this line has a line break that isn't LF or CR LF")
+  expect_answer(company_rules + pasted, dana_history, salt_lake_trip, answer)
 }
 
 // Besides LF, these are all the characters at which Unicode says that a line must end.
 const odd_endings: List<Text> = ["\r", "\u{b}", "\u{c}", "\u{85}", "\u{2028}", "\u{2029}"]
 
 test "no line of any file is lost, however the one before it ends" with scenarios {
-  (file, text) =
-    each(("rules", example_rules), ("history", example_history), ("trip", example_trip))
+  (file, text) = each(("rules", company_rules), ("history", dana_history), ("trip", salt_lake_trip))
   comment = each("", " # A comment.")
   odd = each(odd_endings)
   lines = text.lines().filter(line => not line.is_empty())
-  with_tool(() => {
+  with_example_files(() => {
     for number in 1..lines.size {
       above = lines[..number].join("\n") + comment
       below = lines[number..].join("\n")
       write_file(file, "{above}{odd}{below}")
       expect run_command(arguments)
-        == refusal(2, "{file}:{number}: this line has a line break that isn't LF or CR LF")
+        == input_error("{file}:{number}: this line has a line break that isn't LF or CR LF")
 
       // Beside an LF, it leaves no doubt about where the line ends.
       write_file(file, "{above}{odd}\r\n{odd}{below}")
-      expect run_command(arguments) == CommandResult { exit_code: 1, stdout: example_schedule }
+      expect run_command(arguments) == CommandResult { exit_code: 1, stdout: salt_lake_schedule }
     }
   })
 }
 
 test "a trip that can't be finished gets no schedule" with scenarios {
-  with_tool(() => {
-    write_file("rules", "clock total\nlimit 33h\ncounts drive")
-    expect run_command(arguments) == refusal(
-      3,
-      "clock `total` stops the driver at Mon 2027-03-01 08:15 CST, and no time off clears it\n"
-        + "Warning: the history is too short for clock total, "
-        + "which is taken to be empty at Tue 2027-02-23 18:00 CST.\n"
-        + "Warning: the history stops at Sun 2027-02-28 17:00 CST, "
+  rules = "clock total\nlimit 33h\ncounts drive"
+  stopped = refusal(
+    "clock `total` stops the driver at Mon 2027-03-01 08:15 CST, and no time off clears it",
+    [
+      "Warning: the history is too short for clock total, "
+        + "which is taken to be empty at Tue 2027-02-23 18:00 CST.",
+      "Warning: the history stops at Sun 2027-02-28 17:00 CST, "
         + "and the 13:00 until the trip starts is taken to be off.",
-    )
-
-    write_file("trip", "zone UTC\nstart 2027-03-02 00:00\ndrive 3000000d")
-    expect run_command(arguments) == refusal(3, "the trip runs past the end of the calendar")
-  })
+    ],
+  )
+  too_long = refusal("the trip runs past the end of the calendar")
+  (trip, answer) =
+    each((salt_lake_trip, stopped), ("zone UTC\nstart 2027-03-02 00:00\ndrive 3000000d", too_long))
+  expect_answer(rules, dana_history, trip, answer)
 }
 
 test "the help is printed on standard output" with scenarios {
@@ -377,45 +309,15 @@ test "the help is printed on standard output" with scenarios {
     """
 
   command = each("--help", "-h", "{arguments} --help")
-  with_tool(() => { expect run_command(command) == CommandResult { stdout } })
+  with_example_files(() => { expect run_command(command) == CommandResult { stdout } })
 }
 
 test "a reader that goes away ends the tool with 141" with scenarios {
   command = each(arguments, "--help")
-  with_tool(() => {
+  with_example_files(() => {
     process = start_command(command)
     process.close_output()
     expect process.wait_for_exit(1m) == 141
-  })
-}
-
-const split_rules = """
-  rest overnight is 10h of off
-  rest restart is 34h of off
-  rest split is 10h of off in two parts of 2h with 7h of sleeper
-  clock driving
-    limit 11h
-    counts drive
-    reset by overnight, split
-  clock shift
-    limit 14h
-    counts drive, work, wait, off
-    reset by overnight, split
-  clock cycle
-    limit 70h
-    counts drive, work, wait
-    window 8d
-    reset by restart
-  """
-
-const rested = "zone UTC\n2027-02-27 19:00 off\n2027-03-01 06:00 off"
-
-fn expect_answer(rules: Str, history: Str, trip: Str, answer: CommandResult) {
-  with_tool(() => {
-    write_file("rules", rules)
-    write_file("history", history)
-    write_file("trip", trip)
-    expect run_command(arguments) == answer
   })
 }
 
@@ -446,7 +348,7 @@ test "three hours at the dock and seven in the sleeper make a pair" with scenari
 
     """
 
-  expect_answer(split_rules, rested, trip, CommandResult { stdout })
+  expect_answer(split_rules, off_35h_utc, trip, CommandResult { stdout })
 }
 
 test "without the sleeper the same trip takes ten hours off, and is late" with scenarios {
@@ -476,7 +378,7 @@ test "without the sleeper the same trip takes ten hours off, and is late" with s
 
     """
 
-  expect_answer(split_rules, rested, trip, CommandResult { exit_code: 1, stdout })
+  expect_answer(split_rules, off_35h_utc, trip, CommandResult { exit_code: 1, stdout })
 }
 
 test "a rest pairs with the part just before it, and not with a shorter stretch" with scenarios {
@@ -509,7 +411,7 @@ test "a rest pairs with the part just before it, and not with a shorter stretch"
 
     """
 
-  expect_answer(split_rules, rested, trip, CommandResult { stdout })
+  expect_answer(split_rules, off_35h_utc, trip, CommandResult { stdout })
 }
 
 test "a pair waits for seven unbroken hours in the sleeper" with scenarios {
@@ -546,7 +448,7 @@ test "a pair waits for seven unbroken hours in the sleeper" with scenarios {
 
     """
 
-  expect_answer(split_rules, rested, trip, CommandResult { stdout })
+  expect_answer(split_rules, off_35h_utc, trip, CommandResult { stdout })
 }
 
 test "a pair in the history counts, and spares its clocks the warning" with scenarios {
@@ -623,10 +525,11 @@ test "a trip is refused if what's between the parts would still fill the clock" 
     "zone UTC\n2027-03-01 01:00 sleeper\n2027-03-01 06:00 sleeper",
     "zone UTC\nstart 2027-03-01 06:00 with sleeper\ndrive 12h",
     refusal(
-      3,
-      "clock `driving` stops the driver at Mon 2027-03-01 17:00 UTC, and no time off clears it\n"
-        + "Warning: the history is too short for clock driving, "
-        + "which is taken to be empty at Mon 2027-03-01 01:00 UTC.",
+      "clock `driving` stops the driver at Mon 2027-03-01 17:00 UTC, and no time off clears it",
+      [
+        "Warning: the history is too short for clock driving, "
+          + "which is taken to be empty at Mon 2027-03-01 01:00 UTC.",
+      ],
     ),
   )
 }
@@ -641,36 +544,16 @@ test "a deadline can't say resting" with scenarios {
 
   expect_answer(
     split_rules,
-    rested,
+    off_35h_utc,
     trip,
-    refusal(2, "trip:4: `appointment by` has no wait to rest in"),
+    input_error("trip:4: `appointment by` has no wait to rest in"),
   )
 }
 
 test "the example of a split rest keeps its appointments" with scenarios {
-  expect_answer(sleeper_rules, sleeper_history, sleeper_trip, CommandResult {
-    stdout: sleeper_schedule,
-  })
+  answer = CommandResult { stdout: dallas_schedule }
+  expect_answer(sleeper_rules, lee_history, dallas_trip, answer)
 }
-
-const daily_rules = """
-  rest break is 30m of off, wait, work
-  rest overnight is 10h of off
-  clock stint
-    limit 8h
-    counts drive
-    reset by break
-  clock driving
-    limit 11h
-    counts drive
-    reset by overnight
-  clock shift
-    limit 14h
-    counts drive, work, wait, off
-    reset by overnight
-  """
-
-const overnight_off = "zone UTC\n2027-02-28 19:00 off\n2027-03-01 06:00 off"
 
 test "loading until a set time fills the shift, and is no appointment" with scenarios {
   trip = """
@@ -701,7 +584,7 @@ test "loading until a set time fills the shift, and is no appointment" with scen
 
     """
 
-  expect_answer(daily_rules, overnight_off, trip, CommandResult { stdout })
+  expect_answer(daily_rules, off_11h_utc, trip, CommandResult { stdout })
 }
 
 test "a wait until the gate opens is no night's rest" with scenarios {
@@ -725,7 +608,7 @@ test "a wait until the gate opens is no night's rest" with scenarios {
 
     """
 
-  expect_answer(daily_rules, overnight_off, trip, CommandResult { stdout })
+  expect_answer(daily_rules, off_11h_utc, trip, CommandResult { stdout })
 }
 
 test "work until a set time can make the truck late" with scenarios {
@@ -754,15 +637,15 @@ test "work until a set time can make the truck late" with scenarios {
 
     """
 
-  expect_answer(daily_rules, overnight_off, trip, CommandResult { exit_code: 1, stdout })
+  expect_answer(daily_rules, off_11h_utc, trip, CommandResult { exit_code: 1, stdout })
 }
 
 test "a wait until a set time can't say resting" with scenarios {
   expect_answer(
     daily_rules,
-    overnight_off,
+    off_11h_utc,
     "zone America/Chicago\nstart 2027-03-01 06:00\nwait until 2027-03-01 09:00 resting \"gate\"",
-    refusal(2, "trip:3: expected the end of the line, but found `resting \"gate\"`"),
+    input_error("trip:3: expected the end of the line, but found `resting \"gate\"`"),
   )
 }
 
@@ -790,7 +673,7 @@ test "shuttles until a set time fill the clocks for the leg after them" with sce
 
     """
 
-  expect_answer(daily_rules, overnight_off, trip, CommandResult { stdout })
+  expect_answer(daily_rules, off_11h_utc, trip, CommandResult { stdout })
 }
 
 test "a step whose time has come takes no time, and has no row" with scenarios {
@@ -823,7 +706,7 @@ test "a step whose time has come takes no time, and has no row" with scenarios {
 
     """
 
-  expect_answer(daily_rules, overnight_off, trip, CommandResult { stdout })
+  expect_answer(daily_rules, off_11h_utc, trip, CommandResult { stdout })
 }
 
 test "a set time is in its own zone, and the minutes until it are real ones" with scenarios {
@@ -858,9 +741,9 @@ test "a set time is in its own zone, and the minutes until it are real ones" wit
 test "a set time that daylight saving skips is refused" with scenarios {
   expect_answer(
     daily_rules,
-    overnight_off,
+    off_11h_utc,
     "zone America/Chicago\nstart 2027-03-01 06:00\ndrive until 2027-03-14 02:30",
-    refusal(2, "trip:3: this zone skips that time"),
+    input_error("trip:3: this zone skips that time"),
   )
 }
 
@@ -890,10 +773,8 @@ test "shuttles stop for the clocks, and end on time in the middle of a rest" wit
 
     """
 
-  expect_answer(daily_rules, overnight_off, trip, CommandResult { stdout })
+  expect_answer(daily_rules, off_11h_utc, trip, CommandResult { stdout })
 }
-
-const week_off = "zone America/Chicago\n2027-02-20 06:00 off\n2027-03-01 06:00 off"
 
 test "loading that's over before the truck comes gets a warning" with scenarios {
   trip = """
@@ -924,7 +805,7 @@ test "loading that's over before the truck comes gets a warning" with scenarios 
 
     """
 
-  expect_answer(example_rules, week_off, trip, CommandResult { stdout })
+  expect_answer(company_rules, off_9d_chicago, trip, CommandResult { stdout })
 }
 
 test "a mistyped year gets the last warning, but not for waiting or time off" with scenarios {
@@ -955,7 +836,7 @@ test "a mistyped year gets the last warning, but not for waiting or time off" wi
 
     """
 
-  expect_answer(example_rules, "zone America/Chicago\n2027-02-20 06:00 off", trip, CommandResult {
+  expect_answer(company_rules, "zone America/Chicago\n2027-02-20 06:00 off", trip, CommandResult {
     exit_code: 1,
     stdout,
   })
@@ -986,7 +867,7 @@ test "shuttles that are all forced rest get a warning, unless a minute is driven
 
     """
 
-  expect_answer(example_rules, week_off, trip, CommandResult { stdout })
+  expect_answer(company_rules, off_9d_chicago, trip, CommandResult { stdout })
 }
 
 test "the advice for a repeated hour says to switch back" with scenarios {
@@ -999,13 +880,12 @@ test "the advice for a repeated hour says to switch back" with scenarios {
     """
 
   expect_answer(
-    example_rules,
+    company_rules,
     history,
     "zone America/Chicago\nstart 2027-11-07 12:00\ndrive 8h",
-    refusal(
-      2,
+    input_error(
       "history:4: that time comes twice in this zone, so give this line's times under `zone UTC`, "
-        + "and repeat `zone America/Denver` after it",
+        + "and repeat `zone America/Denver` after it"
     ),
   )
 }
@@ -1036,8 +916,8 @@ test "following the advice for a repeated hour moves no other line's time" with 
   )
   text = "zone America/Chicago\n{above}\nzone {name}\nLINE\n{below}"
   mended = line.replace("TIME", in_utc)
-  with_tool(() => {
-    write_file("trip", "zone America/Chicago\nstart 2027-11-07 12:00\ndrive 8h")
+  trip = "zone America/Chicago\nstart 2027-11-07 12:00\ndrive 8h"
+  with_files(company_rules, dana_history, trip, () => {
     write_file(file, text.replace("LINE", "zone UTC\n{mended}\nzone {name}"))
     meant = run_command(arguments)
     expect meant.exit_code == 0
@@ -1065,9 +945,9 @@ const long_day = "zone America/Chicago\nstart 2027-03-01 06:00\ndrive 5h\noff 2h
 test "a split rest that's shorter than its two parts is refused" with scenarios {
   expect_answer(
     rules_with_split_of(each("10m", "3h59m")),
-    week_off,
+    off_9d_chicago,
     long_day,
-    refusal(2, "rules:2: rest `split` needs a total that's at least twice its part length"),
+    input_error("rules:2: rest `split` needs a total that's at least twice its part length"),
   )
 }
 
@@ -1085,13 +965,11 @@ test "a split rest may be just as long as its two parts" with scenarios {
 
     """
 
-  expect_answer(rules_with_split_of("4h"), week_off, long_day, CommandResult { stdout })
+  expect_answer(rules_with_split_of("4h"), off_9d_chicago, long_day, CommandResult { stdout })
 }
 
 const bunk_rules =
   "rest sleep is 8h of sleeper\nclock driving\nlimit 11h\ncounts drive\nreset by sleep"
-
-const slept = "zone America/Chicago\n2027-02-28 20:00 sleeper\n2027-03-01 06:00 sleeper"
 
 const stopped_at_five =
   "clock `driving` stops the driver at Mon 2027-03-01 17:00 CST, and no time off clears it"
@@ -1100,9 +978,9 @@ test "a refusal says that the sleeper would finish the trip, even late" with sce
   last_step = each("", "appointment by 2027-03-01 18:00")
   expect_answer(
     bunk_rules,
-    slept,
+    sleeper_10h_chicago,
     "zone America/Chicago\nstart 2027-03-01 06:00\ndrive 12h\n{last_step}",
-    refusal(3, "{stopped_at_five}; the trip can be finished if it starts with sleeper"),
+    refusal("{stopped_at_five}; the trip can be finished if it starts with sleeper"),
   )
 }
 
@@ -1112,9 +990,9 @@ test "the sleeper isn't advised if another clock or the calendar would stop the 
     each(("clock load\nlimit 12h\ncounts drive\nreset by check", "drive 1m"), ("", "work 3000000d"))
   expect_answer(
     "rest check is 15m of work\n{bunk_rules}\n{clock}",
-    "zone UTC\n2027-02-28 12:00 work\n{slept}",
+    "zone UTC\n2027-02-28 12:00 work\n{sleeper_10h_chicago}",
     "zone America/Chicago\nstart 2027-03-01 06:00\ndrive 12h\n{last_step}",
-    refusal(3, stopped_at_five),
+    refusal(stopped_at_five),
   )
 }
 
@@ -1132,12 +1010,11 @@ test "the sleeper is advised if it would have kept a clock from filling" with sc
 
   expect_answer(
     rules,
-    "zone UTC\n2027-02-28 12:00 work\n{slept}",
+    "zone UTC\n2027-02-28 12:00 work\n{sleeper_10h_chicago}",
     "zone America/Chicago\nstart 2027-03-01 06:00\ndrive 13h",
     refusal(
-      3,
       "clock `load` stops the driver at Tue 2027-03-02 04:00 CST, and no time off clears it; "
-        + "the trip can be finished if it starts with sleeper",
+        + "the trip can be finished if it starts with sleeper"
     ),
   )
 }
@@ -1149,10 +1026,11 @@ test "a refusal has the history's warnings, and none for a step" with scenarios 
     "zone America/Chicago\n2027-02-28 06:00 work\n2027-02-28 10:00 drive",
     "zone America/Chicago\nstart 2027-03-01 06:00\n{first_step}\ndrive 1h",
     refusal(
-      3,
-      "clock `load` stops the driver at Mon 2027-03-01 06:00 CST, and no time off clears it\n"
-        + "Warning: the history stops at Sun 2027-02-28 10:00 CST, "
-        + "and the 20:00 until the trip starts is taken to be drive.",
+      "clock `load` stops the driver at Mon 2027-03-01 06:00 CST, and no time off clears it",
+      [
+        "Warning: the history stops at Sun 2027-02-28 10:00 CST, "
+          + "and the 20:00 until the trip starts is taken to be drive.",
+      ],
     ),
   )
 }
