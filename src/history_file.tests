@@ -1,9 +1,8 @@
+import ./mistakes { mistake_from }
+
 const noon = 720
 
-fn mistake(text: Str) -> Text {
-  _ = parse(text, noon) catch e { return "{e.line else 0}: {e.message}" }
-  "none"
-}
+fn mistake(text: Str) -> Text { mistake_from(() => parse(text, noon)) }
 
 test "reads changes up to the start of the trip, in any zones" {
   text = """

@@ -1,7 +1,6 @@
-fn mistake(text: Str) -> Text {
-  _ = parse(text) catch e { return "{e.line else 0}: {e.message}" }
-  "none"
-}
+import ./mistakes { mistake_from }
+
+fn mistake(text: Str) -> Text { mistake_from(() => parse(text)) }
 
 test "reads every part of the language" {
   text = """

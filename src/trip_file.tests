@@ -1,9 +1,8 @@
+import ./mistakes { mistake_from }
+
 const heading = "zone UTC\nstart 1970-01-01 00:00"
 
-fn mistake(text: Str) -> Text {
-  _ = parse(text) catch e { return "{e.line else 0}: {e.message}" }
-  "none"
-}
+fn mistake(text: Str) -> Text { mistake_from(() => parse(text)) }
 
 test "reads every kind of step" {
   trip = parse("""
