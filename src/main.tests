@@ -1,4 +1,4 @@
-// These tests run the real main on a simulated machine.
+// The examples, the help and a closed pipe. The command's other tests are in command/, by subject.
 import server/scenarios { CommandResult, run_command, start_command }
 import ./command/fixtures {
   company_rules, dallas_schedule, dallas_trip, dana_history, lee_history, salt_lake_schedule,
@@ -9,6 +9,11 @@ import ./command/tool { arguments, expect_answer, with_example_files }
 test "the example misses an appointment" with scenarios {
   answer = CommandResult { exit_code: 1, stdout: salt_lake_schedule }
   expect_answer(company_rules, dana_history, salt_lake_trip, answer)
+}
+
+test "the example of a split rest keeps its appointments" with scenarios {
+  answer = CommandResult { stdout: dallas_schedule }
+  expect_answer(sleeper_rules, lee_history, dallas_trip, answer)
 }
 
 test "the help is printed on standard output" with scenarios {
@@ -33,9 +38,4 @@ test "a reader that goes away ends the tool with 141" with scenarios {
     process.close_output()
     expect process.wait_for_exit(1m) == 141
   })
-}
-
-test "the example of a split rest keeps its appointments" with scenarios {
-  answer = CommandResult { stdout: dallas_schedule }
-  expect_answer(sleeper_rules, lee_history, dallas_trip, answer)
 }

@@ -1,6 +1,6 @@
 // Trips that can't be finished, and the advice and warnings that come with a refusal.
 import server/scenarios
-import ./fixtures { dana_history, salt_lake_trip, sleeper_10h_chicago }
+import ./fixtures { dana_history, off_9d_chicago, salt_lake_trip, sleeper_10h_chicago }
 import ./tool { expect_answer, refusal }
 
 test "a trip that can't be finished gets no schedule" with scenarios {
@@ -18,6 +18,26 @@ test "a trip that can't be finished gets no schedule" with scenarios {
   (trip, answer) =
     each((salt_lake_trip, stopped), ("zone UTC\nstart 2027-03-02 00:00\ndrive 3000000d", too_long))
   expect_answer(rules, dana_history, trip, answer)
+}
+
+test "a leg that's longer than the calendar is refused, though time off clears its clock"
+    with scenarios {
+  rules = """
+    rest overnight is 10h of off
+    clock driving
+      limit 11h
+      counts drive
+      reset by overnight
+    """
+
+  trip = """
+    zone America/Chicago
+    start 2027-03-01 06:00
+    drive 3000000d
+    """
+
+  answer = refusal("the trip runs past the end of the calendar")
+  expect_answer(rules, off_9d_chicago, trip, answer)
 }
 
 test "a trip is refused if what's between the parts would still fill the clock" with scenarios {
@@ -50,6 +70,40 @@ test "a refusal has the history's warnings, and none for a step" with scenarios 
       ],
     ),
   )
+}
+
+test "a refusal warns of a clock that it doesn't blame" with scenarios {
+  rules = """
+    rest sleep is 8h of sleeper
+    rest check is 15m of work
+    clock driving
+      limit 11h
+      counts drive
+      reset by sleep
+    clock load
+      limit 12h
+      counts drive
+      reset by check
+    """
+
+  history = "zone UTC\n2027-03-01 02:00 sleeper"
+  trip = """
+    zone America/Chicago
+    start 2027-03-01 06:00
+    zone UTC
+    drive 13h
+    """
+
+  answer = refusal(
+    "clock `driving` stops the driver at Mon 2027-03-01 17:00 CST, and no time off clears it",
+    [
+      "Warning: the history is too short for clock load, "
+        + "which is taken to be empty at Sun 2027-02-28 20:00 CST.",
+      "Warning: the history stops at Sun 2027-02-28 20:00 CST, "
+        + "and the 10:00 until the trip starts is taken to be sleeper.",
+    ],
+  )
+  expect_answer(rules, history, trip, answer)
 }
 
 const bunk_rules =

@@ -238,3 +238,23 @@ test "a split rest may be just as long as its two parts" with scenarios {
 
   expect_answer(rules_with_split_of("4h"), off_9d_chicago, long_day, CommandResult { stdout })
 }
+
+test "a clock can't name two split rests" with scenarios {
+  rules = """
+    rest a is 10h of off in two parts of 2h
+    rest b is 10h of off in two parts of 3h
+    clock driving
+      limit 11h
+      counts drive
+      reset by a, b
+    """
+
+  trip = """
+    zone America/Chicago
+    start 2027-03-01 06:00
+    drive 1h
+    """
+
+  answer = input_error("rules:6: a clock can have only one split rest, but `a` and `b` are two")
+  expect_answer(rules, off_9d_chicago, trip, answer)
+}

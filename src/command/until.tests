@@ -144,6 +144,40 @@ test "shuttles stop for the clocks, and end on time in the middle of a rest" wit
   expect_answer(daily_rules, off_11h_utc, trip, CommandResult { stdout })
 }
 
+test "shuttles rest until their time for a clock that only work resets" with scenarios {
+  rules = """
+    rest check is 15m of work
+    clock load
+      limit 3h
+      counts drive
+      reset by check
+    """
+
+  history = "zone UTC\n2027-03-01 11:00 work\n2027-03-01 12:00 work"
+  trip = """
+    zone America/Chicago
+    start 2027-03-01 06:00
+    zone UTC
+    drive until 2027-03-01 21:00 "shuttles"
+    work 15m "load check"
+    drive 1h "to the yard"
+    """
+
+  stdout = """
+    Time                      Activity  Length  load  Note
+    Limits                                      3:00
+    Before the trip                             0:00
+    Mon 2027-03-01 06:00 CST  drive       3:00  3:00  shuttles
+    Mon 2027-03-01 09:00 CST  off         6:00  3:00  rest forced by load
+    Mon 2027-03-01 15:00 CST  work        0:15  0:00  load check
+    Mon 2027-03-01 15:15 CST  drive       1:00  1:00  to the yard
+    Mon 2027-03-01 16:15 CST  end
+
+    """
+
+  expect_answer(rules, history, trip, CommandResult { stdout })
+}
+
 test "a step whose time has come takes no time, and has no row" with scenarios {
   trip = """
     zone UTC

@@ -75,6 +75,46 @@ test "a rest keeps its full length when daylight saving time begins" with scenar
   expect_answer(company_rules, history, trip, CommandResult { stdout })
 }
 
+test "a rest keeps its full length when daylight saving time ends" with scenarios {
+  rules = """
+    rest overnight is 10h of off
+    clock driving
+      limit 11h
+      counts drive
+      reset by overnight
+    """
+
+  history = "zone UTC\n2027-11-06 02:00 off\n2027-11-06 14:00 off"
+  trip = """
+    zone America/Chicago
+    start 2027-11-06 09:00
+    zone UTC
+    drive 12h
+    appointment by 2027-11-07 11:59
+    work 1h "unloading"
+    appointment from 2027-11-07 14:00 to 2027-11-07 15:00
+    """
+
+  stdout = """
+    Time                      Activity  Length  driving  Note
+    Limits                                        11:00
+    Before the trip                                0:00
+    Sat 2027-11-06 09:00 CDT  drive      11:00    11:00
+    Sat 2027-11-06 20:00 CDT  off        10:00     0:00  rest forced by driving
+    Sun 2027-11-07 05:00 CST  drive       1:00     1:00
+    Sun 2027-11-07 06:00 CST  work        1:00     1:00  unloading
+    Sun 2027-11-07 07:00 CST  wait        1:00     1:00
+    Sun 2027-11-07 08:00 CST  end
+
+    Appointment  Due by                    Arrival                   Result
+    No. 1        Sun 2027-11-07 05:59 CST  Sun 2027-11-07 06:00 CST  MISSED by 0:01
+    No. 2        Sun 2027-11-07 09:00 CST  Sun 2027-11-07 07:00 CST  kept
+
+    """
+
+  expect_answer(rules, history, trip, CommandResult { exit_code: 1, stdout })
+}
+
 test "the assumed time is what really passes when daylight saving time begins" with scenarios {
   history = """
     zone America/Chicago
