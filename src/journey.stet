@@ -2,9 +2,9 @@
 // Unlike a schedule, this is defined for a trip that can't be finished too, so it can say when the
 // planner is right to give up. Each log's first minute is at `began`. Rests are spent as
 // `time_off`.
+import ./clock_lemmas { time_off_would_not_help }
 import ./minutes { last_instant }
 import ./rules { Activity, Clock, TimeOff, forbids_driving, is_cleared_by }
-import ./safety { time_off_would_not_help }
 import ./schedule { extended }
 import ./trip { Step, Task }
 

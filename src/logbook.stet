@@ -1,12 +1,14 @@
 // A driver's log, with a running reading for each clock, so that adding to it doesn't mean counting
 // the whole log again.
+import ./clock_lemmas {
+  a_minute_adds_only_itself, a_reset_lasts_to_the_end, time_off_would_help, time_off_would_not_help,
+}
 import ./minutes { Instant, Length, last_instant, longest_length }
 import ./pairing { Pairing, follows }
 import ./rules {
-  Activity, Clock, Rules, TimeOff, counted, ends_with_reset, first_covered, forbids_driving,
-  is_cleared_by, last_reset, pair_of, reading, room, settles,
+  Activity, Clock, Rules, TimeOff, counted, first_covered, forbids_driving, is_cleared_by, pair_of,
+  reading, room, settles,
 }
-import ./safety { a_minute_adds_only_itself, time_off_would_help, time_off_would_not_help }
 import ./schedule { extended }
 import ./split_lemmas { pairs_move_forward }
 import ./timeline { Timeline }
@@ -200,12 +202,4 @@ proof fn extending_adds_to_a_count(
   if length > 0 and from < log.size + length {
     extending_adds_to_a_count(log, counts, from, activity, length - 1)
   }
-}
-
-// While one activity goes on, a rest that's complete stays so. So only its end needs a look.
-proof fn a_reset_lasts_to_the_end(log: [Activity], clock: Clock, activity: Activity, length: Int) {
-  require not ends_with_reset(extended(log, activity, length), clock)
-  claim last_reset(extended(log, activity, length), clock) == last_reset(log, clock)
-
-  if length > 1 { a_reset_lasts_to_the_end(log, clock, activity, length - 1) }
 }

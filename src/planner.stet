@@ -1,4 +1,5 @@
 // Carries out a trip. Driving goes a minute at a time, whenever every clock allows it.
+import ./clock_lemmas { resting_keeps_the_outlook }
 import ./journey {
   after_drive_until, after_leg, after_steps, after_task, allows_driving, driven_since,
   fits_calendar, is_mid_leg, is_out_of_time, is_under_way,
@@ -6,7 +7,6 @@ import ./journey {
 import ./logbook { Logbook }
 import ./minutes { Instant, Length, last_instant }
 import ./rules { Activity, TimeOff, forbids_driving, is_cleared_by }
-import ./safety { resting_keeps_the_outlook }
 import ./schedule {
   Span, Stage, after_spans, after_stages, does_its_step, driving_time, extended,
   is_driving_or_forced, is_needed_rest, is_only, is_planned, may_all_follow, may_follow, total_time,
