@@ -6,9 +6,9 @@ import ./local_time { format_instant }
 import ./logbook { Logbook }
 import ./minutes { Instant }
 import ./planner { PlanError }
-import ./report { history_warnings }
 import ./rules { TimeOff }
 import ./trip { Step, Trip }
+import ./warnings { history_warnings }
 
 // `message` is one line with no ending, and `warnings` is whole lines.
 pub data Refusal { message: Text, warnings: Text = "" }

@@ -27,24 +27,6 @@ pub fn Stage.lateness(self) -> Length? {
   Length.of(@start - slot.closes)
 }
 
-// A `work until` or `drive until` step that got not one minute of its activity.
-pub data Undone { activity: Activity, end: Instant, label: Text, reached: Instant }
-
-// Returns none for any other step. Waiting or time off that's left out is no job left undone.
-pub fn Stage.undone(self) -> Undone? {
-  claim (result is not none)
-    == (@step.task is :spend_until(activity, _)
-      and activity is :work | :drive
-      and @spans.sum(span => if span.activity == activity { span.length } else { 0 }) == 0)
-  claim if result is some(undone) and @step.task is :spend_until(activity, end) {
-    undone == Undone { activity, end, label: @step.label, reached: @start }
-  }
-
-  :spend_until(activity, end) = @step.task else return none
-  if activity is not :work | :drive or @spans.any(span => span.activity == activity) { return none }
-  Undone { activity, end, label: @step.label, reached: @start }
-}
-
 pub spec fn extended(log: [Activity], activity: Activity, length: Int) -> [Activity] {
   claim result.size == log.size + max(length, 0)
 
