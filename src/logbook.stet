@@ -9,7 +9,7 @@ import ./rules {
   Activity, Clock, Rules, TimeOff, counted, first_covered, forbids_driving, is_cleared_by, pair_of,
   reading, room, settles,
 }
-import ./schedule { extended }
+import ./schedule { Terms, extended }
 import ./split_lemmas { pairs_move_forward }
 import ./timeline { Timeline }
 
@@ -51,6 +51,11 @@ pub fn Logbook.new(take rules: Rules, began: Instant) -> Logbook {
 
   gauges = List.filled(rules.clocks.size, Gauge {})
   Logbook { rules, began, log: proof_only([]), timeline: Timeline(), gauges }
+}
+
+// The terms of a plan that goes on from this logbook.
+pub spec fn Logbook.terms(self, time_off: TimeOff) -> Terms {
+  Terms { began: @began, clocks: @rules.clocks, time_off }
 }
 
 // When the log ends.

@@ -65,7 +65,7 @@ fn run(options: Options) -> Bool {
           before.now() == trip.start
             and identical(home, trip.zone)
             and stages.map(stage => stage.step) == trip.steps
-            and is_planned(stages, before.log, before.began, before.rules.clocks, trip.time_off)
+            and is_planned(stages, before.log, before.terms(trip.time_off))
         }
     }
   }

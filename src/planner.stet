@@ -17,39 +17,37 @@ pub type PlanError =
   | stuck(clock: Text, at: Instant)  // The clock forbids driving, and time off can't change that.
   | past_calendar
 
+// Whether the steps would be over by the end of the calendar, if they began where the logbook ends.
+pub spec fn can_finish(book: Logbook, steps: [Step], time_off: TimeOff) -> Bool {
+  terms = book.terms(time_off)
+  fits_calendar(after_steps(book.log, steps, terms), terms)
+}
+
 // Returns a stage for each step, starting where the logbook ends, and adds the trip to the logbook.
 // Inserted rests, and the waits of resting appointments, are spent as `time_off`.
 pub fn plan(edit book: Logbook, steps: [Step], time_off: TimeOff) -> List<Stage> {
+  spec terms = (old book).terms(time_off)
   claim if succeeds { result.map(stage => stage.step) == steps }
-  claim if succeeds {
-    is_planned(result, old book.log, old book.began, old book.rules.clocks, time_off)
-  }
-
+  claim if succeeds { is_planned(result, old book.log, terms) }
   claim if succeeds {
     continues(book, old book, after_stages(old book.log, result))
   }
 
-  // A trip is refused exactly when it wouldn't be over by the end of the calendar.
-  claim succeeds == fits_calendar(after_doing(old book, steps, time_off), book.began)
-  claim if succeeds { book.log == after_doing(old book, steps, time_off) }
+  // A trip is refused exactly when it can't be finished.
+  claim succeeds == can_finish(old book, steps, time_off)
+  claim if succeeds { book.log == after_steps(old book.log, steps, terms) }
 
   // The driver has done all that they could until `at`, and still has driving to do then.
   claim if fails :stuck(name, at) {
     is_stuck(book, name, at, time_off) and any done, step in steps {
-      is_mid_leg(
-        book.log,
-        after_doing(old book, steps[..done], time_off),
-        step.task,
-        book.rules.clocks,
-        time_off,
-      )
+      is_mid_leg(book.log, after_steps(old book.log, steps[..done], terms), step.task, terms)
     }
   }
 
   claim if fails :past_calendar {
     any done, step in steps {
-      start = after_doing(old book, steps[..done], time_off)
-      is_out_of_time(book.log, start, step.task, book.began, book.rules.clocks, time_off)
+      start = after_steps(old book.log, steps[..done], terms)
+      is_out_of_time(book.log, start, step.task, terms)
     }
   }
 
@@ -58,14 +56,7 @@ pub fn plan(edit book: Logbook, steps: [Step], time_off: TimeOff) -> List<Stage>
 
   var stages = List<Stage>()
   for done, step in steps {
-    proof journey.earlier_steps_fit(
-      old book.log,
-      steps,
-      done + 1,
-      book.began,
-      book.rules.clocks,
-      time_off,
-    )
+    proof journey.earlier_steps_fit(old book.log, steps, done + 1, terms)
     stages.push(carry_out(edit book, step, time_off))
   }
 
@@ -79,37 +70,23 @@ spec fn continues(book: Logbook, earlier: Logbook, log: [Activity]) -> Bool {
 
 spec fn adds_span(book: Logbook, earlier: Logbook, span: Span, time_off: TimeOff) -> Bool {
   continues(book, earlier, extended(earlier.log, span.activity, span.length))
-    and may_follow(span, earlier.log, earlier.began, earlier.rules.clocks, time_off)
+    and may_follow(span, earlier.log, earlier.terms(time_off))
 }
 
 spec fn adds_spans(book: Logbook, earlier: Logbook, spans: [Span], time_off: TimeOff) -> Bool {
   continues(book, earlier, after_spans(earlier.log, spans))
-    and may_all_follow(spans, earlier.log, earlier.began, earlier.rules.clocks, time_off)
+    and may_all_follow(spans, earlier.log, earlier.terms(time_off))
 }
 
 // Whether `book` goes on from `earlier` as a leg should, with this many minutes of driving.
 spec fn drives_on(book: Logbook, earlier: Logbook, driven: Int, time_off: TimeOff) -> Bool {
-  is_under_way(book.log, earlier.log, earlier.rules.clocks, time_off)
+  is_under_way(book.log, earlier.log, earlier.terms(time_off))
     and driven_since(book.log, earlier.log) == driven
 }
 
-// What the log will be once the driver has done these steps.
-spec fn after_doing(book: Logbook, steps: [Step], time_off: TimeOff) -> [Activity] {
-  after_steps(book.log, steps, book.began, book.rules.clocks, time_off)
-}
-
-// What the log will be once the driver has done this much more driving.
-spec fn after_driving(book: Logbook, length: Int, time_off: TimeOff) -> [Activity] {
-  after_leg(book.log, length, book.began, book.rules.clocks, time_off)
-}
-
-// What the log will be once the driver has driven all that they may until `end`.
-spec fn after_driving_until(book: Logbook, end: Int, time_off: TimeOff) -> [Activity] {
-  after_drive_until(book.log, end, book.began, book.rules.clocks, time_off)
-}
-
 spec fn has_time_for(book: Logbook, driving: Int, time_off: TimeOff) -> Bool {
-  fits_calendar(after_driving(book, driving, time_off), book.began)
+  terms = book.terms(time_off)
+  fits_calendar(after_leg(book.log, driving, terms), terms)
 }
 
 // Whether time off would clear each clock that forbids driving.
@@ -129,17 +106,11 @@ spec fn is_stuck(book: Logbook, name: Str, at: Int, time_off: TimeOff) -> Bool {
 }
 
 fn carry_out(edit book: Logbook, step: Step, time_off: TimeOff) -> Stage {
-  claim succeeds == fits_calendar(
-    after_task(old book.log, step.task, book.began, book.rules.clocks, time_off),
-    book.began,
-  )
-  claim if fails :past_calendar {
-    is_out_of_time(book.log, old book.log, step.task, book.began, book.rules.clocks, time_off)
-  }
-
+  spec terms = (old book).terms(time_off)
+  claim succeeds == fits_calendar(after_task(old book.log, step.task, terms), terms)
+  claim if fails :past_calendar { is_out_of_time(book.log, old book.log, step.task, terms) }
   claim if fails :stuck(name, at) {
-    is_stuck(book, name, at, time_off)
-      and is_mid_leg(book.log, old book.log, step.task, book.rules.clocks, time_off)
+    is_stuck(book, name, at, time_off) and is_mid_leg(book.log, old book.log, step.task, terms)
   }
 
   claim if step.task is :spend_until(_, _) { succeeds }
@@ -148,9 +119,7 @@ fn carry_out(edit book: Logbook, step: Step, time_off: TimeOff) -> Stage {
     does_its_step(result, time_off) and adds_spans(book, old book, result.spans, time_off)
   }
 
-  claim if succeeds {
-    book.log == after_task(old book.log, step.task, book.began, book.rules.clocks, time_off)
-  }
+  claim if succeeds { book.log == after_task(old book.log, step.task, terms) }
 
   start = book.now()
   spans = match step.task {
@@ -182,7 +151,8 @@ fn stay_until(edit book: Logbook, activity: Activity, end: Int) -> List<Span> {
 }
 
 fn drive_leg(edit book: Logbook, length: Length, time_off: TimeOff) -> List<Span> {
-  claim is_under_way(book.log, old book.log, book.rules.clocks, time_off)
+  spec terms = (old book).terms(time_off)
+  claim is_under_way(book.log, old book.log, terms)
   claim succeeds == has_time_for(old book, length, time_off)
   claim if fails :past_calendar {
     book.now() + length - driven_since(book.log, old book.log) > last_instant
@@ -195,7 +165,7 @@ fn drive_leg(edit book: Logbook, length: Length, time_off: TimeOff) -> List<Span
   }
 
   claim if succeeds { is_driving_or_forced(result) }
-  claim if succeeds { book.log == after_driving(old book, length, time_off) }
+  claim if succeeds { book.log == after_leg(old book.log, length, terms) }
 
   var spans = List<Span>(), left: Int = length
   while left > 0 {
@@ -203,16 +173,14 @@ fn drive_leg(edit book: Logbook, length: Length, time_off: TimeOff) -> List<Span
 
     // The leg has gone as it should so far, which is what the claims about giving up need.
     invariant drives_on(book, old book, length - left, time_off)
-    invariant after_driving(book, left, time_off) == after_driving(old book, length, time_off)
+    invariant after_leg(book.log, left, terms) == after_leg(old book.log, length, terms)
     decreases last_instant - book.now()
 
     if book.now() + left > last_instant { fail PlanError.past_calendar }
     prove every log: List<Activity> {
-      if is_under_way(log, book.log, book.rules.clocks, time_off) {
-        is_under_way(log, old book.log, book.rules.clocks, time_off)
-      }
+      if is_under_way(log, book.log, terms) { is_under_way(log, old book.log, terms) }
     } by {
-      journey.stays_under_way(log, book.log, old book.log, book.rules.clocks, time_off)
+      journey.stays_under_way(log, book.log, old book.log, terms)
     }
 
     span = if may_drive(book) {
@@ -232,15 +200,15 @@ fn drive_leg(edit book: Logbook, length: Length, time_off: TimeOff) -> List<Span
 // Drives whenever the clocks allow it, until `end`. There's no distance to cover, so rests don't
 // make this any longer, and a clock that they can't clear doesn't stop the trip.
 fn drive_until(edit book: Logbook, end: Instant, time_off: TimeOff) -> List<Span> {
+  spec terms = (old book).terms(time_off)
   claim adds_spans(book, old book, result, time_off) and is_driving_or_forced(result)
   claim total_time(result) == max(end - old book.now(), 0)
-  claim book.log == after_driving_until(old book, end, time_off)
+  claim book.log == after_drive_until(old book.log, end, terms)
 
   var spans = List<Span>()
   while book.now() < end {
     invariant adds_spans(book, old book, spans, time_off)
-    invariant after_driving_until(book, end, time_off)
-      == after_driving_until(old book, end, time_off)
+    invariant after_drive_until(book.log, end, terms) == after_drive_until(old book.log, end, terms)
     decreases end - book.now()
 
     span = if may_drive(book) {
@@ -268,14 +236,19 @@ fn may_drive(book: Logbook) -> Bool {
 // Drives for `most` minutes, or until a clock forbids it.
 fn drive_piece(edit book: Logbook, most: Length, time_off: TimeOff) -> Span {
   require may_drive(book), book.now() + most <= last_instant
+
+  spec terms = (old book).terms(time_off)
   claim adds_span(book, old book, result, time_off)
     and result.activity == :drive
     and result.length <= most
   claim drives_on(book, old book, result.length, time_off)
-  claim after_driving(book, most - result.length, time_off)
-    == after_driving(old book, most, time_off)
-  claim after_driving_until(book, old book.now() + most, time_off)
-    == after_driving_until(old book, old book.now() + most, time_off)
+
+  // A leg and a `drive until` both drive by this function, and journey.stet defines them apart: one
+  // ends after so much driving, and the other at a time. So there's a claim for each, that it still
+  // comes to the same log from here.
+  claim after_leg(book.log, most - result.length, terms) == after_leg(old book.log, most, terms)
+  claim after_drive_until(book.log, old book.now() + most, terms)
+    == after_drive_until(old book.log, old book.now() + most, terms)
 
   start = book.now()
   var length = 0
@@ -300,7 +273,7 @@ fn check_not_stuck(book: Logbook, time_off: TimeOff) {
   for index, clock in book.rules.clocks {
     if book.is_stopped_by(index) and not book.would_be_freed_from(index, time_off) {
       prove every left: Length { not has_time_for(book, left, time_off) } by {
-        journey.a_stuck_leg_overruns(book.log, left, book.began, book.rules.clocks, clock, time_off)
+        journey.a_stuck_leg_overruns(book.log, left, book.terms(time_off), clock)
       }
 
       fail PlanError.stuck(clock.name, book.now())
@@ -313,28 +286,32 @@ fn check_not_stuck(book: Logbook, time_off: TimeOff) {
 // clock costs.
 fn take_rest(edit book: Logbook, end: Instant, time_off: TimeOff) -> Span {
   require not may_drive(book), book.now() < end
+
+  spec terms = (old book).terms(time_off)
   claim adds_span(book, old book, result, time_off)
     and not result.forced_by.is_empty()
     and book.now() <= end
   claim if would_rest_help(old book, time_off) { drives_on(book, old book, 0, time_off) }
+
+  // As in `drive_piece`, there's one claim for a leg and one for a `drive until`. A rest uses none
+  // of a leg's driving, so the first holds however much is left.
   claim every left: Length {
-    after_driving(book, left, time_off) == after_driving(old book, left, time_off)
+    after_leg(book.log, left, terms) == after_leg(old book.log, left, terms)
   }
 
-  claim after_driving_until(book, end, time_off) == after_driving_until(old book, end, time_off)
+  claim after_drive_until(book.log, end, terms) == after_drive_until(old book.log, end, terms)
 
   start = book.now()
   forced_by = stopping_clocks(book)
   var length = 0
   while book.now() < end and forced_by.any(index => book.is_stopped_by(index)) {
     invariant continues(book, old book, extended(old book.log, time_off, length))
-    invariant is_needed_rest(length, forced_by, old book.log, book.rules.clocks, time_off)
+    invariant is_needed_rest(length, forced_by, old book.log, terms)
     invariant every left: Length {
-      after_driving(book, left, time_off) == after_driving(old book, left, time_off)
+      after_leg(book.log, left, terms) == after_leg(old book.log, left, terms)
     }
 
-    invariant after_driving_until(book, end, time_off)
-      == after_driving_until(old book, end, time_off)
+    invariant after_drive_until(book.log, end, terms) == after_drive_until(old book.log, end, terms)
 
     // In a leg, each minute so far was for a clock that forbade driving and that this rest clears.
     invariant if would_rest_help(old book, time_off) {

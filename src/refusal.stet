@@ -1,12 +1,10 @@
 // Tells the dispatcher why a trip can't be finished, and what might change that.
 import zone { Zone }
 import ./history { Gap }
-import ./journey { after_steps, fits_calendar }
 import ./local_time { format_instant }
 import ./logbook { Logbook }
 import ./minutes { Instant }
-import ./planner { PlanError }
-import ./rules { TimeOff }
+import ./planner { PlanError, can_finish }
 import ./trip { Step, Trip }
 import ./warnings { history_warnings }
 
@@ -15,11 +13,6 @@ pub data Refusal { message: Text, warnings: Text = "" }
 
 const sleeper_advice = "; the trip can be finished if it starts with sleeper"
 const calendar_message = "the trip runs past the end of the calendar"
-
-spec fn can_finish(before: Logbook, steps: [Step], time_off: TimeOff) -> Bool {
-  log = after_steps(before.log, steps, before.began, before.rules.clocks, time_off)
-  fits_calendar(log, before.began)
-}
 
 // `before` is the driver's logbook as the trip starts.
 pub fn explain(error: PlanError, before: Logbook, gap: Gap?, trip: Trip) -> Refusal {

@@ -11,9 +11,7 @@ import ./warnings { history_warnings, step_warnings }
 
 // `before` is the driver's logbook as the trip starts.
 pub fn format(before: Logbook, gap: Gap?, stages: [Stage], home: Zone) -> Text {
-  proved require any time_off: TimeOff {
-    is_planned(stages, before.log, before.began, before.rules.clocks, time_off)
-  }
+  proved require any time_off: TimeOff { is_planned(stages, before.log, before.terms(time_off)) }
 
   // The report ends with all of its warnings.
   claim result.bytes.ends_with(
@@ -29,9 +27,7 @@ pub fn format(before: Logbook, gap: Gap?, stages: [Stage], home: Zone) -> Text {
 }
 
 fn schedule_table(before: Logbook, stages: [Stage], home: Zone) -> Text {
-  proved require any time_off: TimeOff {
-    is_planned(stages, before.log, before.began, before.rules.clocks, time_off)
-  }
+  proved require any time_off: TimeOff { is_planned(stages, before.log, before.terms(time_off)) }
 
   clocks = before.rules.clocks
   var rows: List<List<Text>> = [

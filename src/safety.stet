@@ -11,7 +11,7 @@ import ./rules {
   Activity, Clock, TimeOff, counted, ends_with_reset, first_covered, forbids_driving, is_cleared_by,
   last_reset, pair_of, reading, settles,
 }
-import ./schedule { Stage, after_stages, extended, is_planned }
+import ./schedule { Stage, Terms, after_stages, extended, is_planned }
 import ./schedule_lemmas { stages_are_legal }
 import ./split { ends_with_pair }
 import ./split_lemmas {
@@ -29,15 +29,13 @@ import ./split_lemmas {
 // the history.
 pub proof fn no_stretch_is_over_a_limit(
   history: [Activity],
-  began: Int,
-  clocks: [Clock],
+  terms: Terms,
   stages: [Stage],
   clock: Clock,
   from: Int,
   to: Int,
-  time_off: TimeOff,
 ) {
-  require is_planned(stages, history, began, clocks, time_off), clocks.has(clock)
+  require is_planned(stages, history, terms), terms.clocks.has(clock)
   require 0 <= from < to, history.size < to <= after_stages(history, stages).size
   require after_stages(history, stages)[to - 1] == :drive
   require if clock.window is some(window) { to - from <= window }
@@ -51,7 +49,7 @@ pub proof fn no_stretch_is_over_a_limit(
     <= clock.limit
 
   log = after_stages(history, stages)[..to]
-  stages_are_legal(stages, history, began, clocks, time_off)
+  stages_are_legal(stages, history, terms)
   last_reset_is_a_reset(log, clock)
   if clock.split is some(split) { last_pair_is_a_pair(log, split) }
   prove reading(log, clock) <= clock.limit
@@ -63,37 +61,26 @@ pub proof fn no_stretch_is_over_a_limit(
 // Nothing that comes after an appointment starts before the appointment opens.
 pub proof fn nothing_starts_early(
   history: [Activity],
-  began: Int,
-  clocks: [Clock],
+  terms: Terms,
   stages: [Stage],
   at: Int,
   later: Int,
-  time_off: TimeOff,
 ) {
-  require is_planned(stages, history, began, clocks, time_off), 0 <= at < later < stages.size
+  require is_planned(stages, history, terms), 0 <= at < later < stages.size
   claim if stages[at].step.task is :appointment(slot) and slot.opens is some(opens) {
     stages[later].start >= opens
   }
 
-  if later > at + 1 {
-    nothing_starts_early(history, began, clocks, stages, at, later - 1, time_off)
-  }
+  if later > at + 1 { nothing_starts_early(history, terms, stages, at, later - 1) }
 }
 
 // Whatever the clocks do, a step with `until` is over exactly at its time, and the next one begins
 // then. If that time has already come, it has no row and holds nothing up.
-pub proof fn until_ends_on_time(
-  history: [Activity],
-  began: Int,
-  clocks: [Clock],
-  stages: [Stage],
-  at: Int,
-  time_off: TimeOff,
-) {
-  require is_planned(stages, history, began, clocks, time_off), 0 <= at < stages.size
+pub proof fn until_ends_on_time(history: [Activity], terms: Terms, stages: [Stage], at: Int) {
+  require is_planned(stages, history, terms), 0 <= at < stages.size
 
   spec stage = stages[at]
-  spec over = began + after_stages(history, stages[..at + 1]).size
+  spec over = terms.began + after_stages(history, stages[..at + 1]).size
   claim if stage.step.task is :spend_until(_, end) {
     if stage.start < end { over == end } else { over == stage.start and stage.spans.is_empty() }
   }
@@ -102,14 +89,8 @@ pub proof fn until_ends_on_time(
 }
 
 // Unless the trip starts with the sleeper, only a step that says `sleeper` puts the driver there.
-pub proof fn no_sleeper_unless_asked(
-  history: [Activity],
-  began: Int,
-  clocks: [Clock],
-  stages: [Stage],
-  at: Int,
-) {
-  require is_planned(stages, history, began, clocks, :off), 0 <= at < stages.size
+pub proof fn no_sleeper_unless_asked(history: [Activity], terms: Terms, stages: [Stage], at: Int) {
+  require is_planned(stages, history, terms), terms.time_off == :off, 0 <= at < stages.size
   claim every span in stages[at].spans {
     span.activity != :sleeper
       or stages[at].step.task is :spend(:sleeper, _) | :spend_until(:sleeper, _)

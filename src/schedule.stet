@@ -27,6 +27,13 @@ pub fn Stage.lateness(self) -> Length? {
   Length.of(@start - slot.closes)
 }
 
+// What stays the same throughout a plan.
+pub spec data Terms {
+  began: Int,  // The time of the log's first minute.
+  clocks: List<Clock>,
+  time_off: TimeOff,  // How inserted rests, and the waits of resting appointments, are spent.
+}
+
 pub spec fn extended(log: [Activity], activity: Activity, length: Int) -> [Activity] {
   claim result.size == log.size + max(length, 0)
 
@@ -55,66 +62,40 @@ pub spec fn is_legal_drive(length: Int, log: [Activity], clocks: [Clock]) -> Boo
 
 // `forced_by` has exactly the clocks that forbid driving as the rest begins, and in each of its
 // minutes, one of them still does.
-pub spec fn is_needed_rest(
-  length: Int,
-  forced_by: [Int],
-  log: [Activity],
-  clocks: [Clock],
-  time_off: TimeOff,
-) -> Bool {
-  (every index in forced_by { 0 <= index < clocks.size })
-    and (every index, clock in clocks { forced_by.has(index) == forbids_driving(log, clock) })
+pub spec fn is_needed_rest(length: Int, forced_by: [Int], log: [Activity], terms: Terms) -> Bool {
+  (every index in forced_by { 0 <= index < terms.clocks.size })
+    and (every index, clock in terms.clocks { forced_by.has(index) == forbids_driving(log, clock) })
     and every rested in 0..length {
       any index in forced_by {
-        forbids_driving(extended(log, time_off, rested), clocks[index])
+        forbids_driving(extended(log, terms.time_off, rested), terms.clocks[index])
       }
     }
 }
 
-// Whether a span may come next, in a log whose first minute is at `began`.
-pub spec fn may_follow(
-  span: Span,
-  log: [Activity],
-  began: Int,
-  clocks: [Clock],
-  time_off: TimeOff,
-) -> Bool {
-  span.start == began + log.size
-    and (span.activity != :drive or is_legal_drive(span.length, log, clocks))
+// Whether a span may come next after the log.
+pub spec fn may_follow(span: Span, log: [Activity], terms: Terms) -> Bool {
+  span.start == terms.began + log.size
+    and (span.activity != :drive or is_legal_drive(span.length, log, terms.clocks))
     and (span.forced_by.is_empty()
-      or (span.activity == time_off
-        and is_needed_rest(span.length, span.forced_by, log, clocks, time_off)))
-    and span.readings.size == clocks.size
-    and every index, clock in clocks {
+      or (span.activity == terms.time_off
+        and is_needed_rest(span.length, span.forced_by, log, terms)))
+    and span.readings.size == terms.clocks.size
+    and every index, clock in terms.clocks {
       span.readings[index] == reading(extended(log, span.activity, span.length), clock)
     }
 }
 
-pub spec fn may_all_follow(
-  spans: [Span],
-  log: [Activity],
-  began: Int,
-  clocks: [Clock],
-  time_off: TimeOff,
-) -> Bool {
-  every at, span in spans {
-    may_follow(span, after_spans(log, spans[..at]), began, clocks, time_off)
-  }
+pub spec fn may_all_follow(spans: [Span], log: [Activity], terms: Terms) -> Bool {
+  every at, span in spans { may_follow(span, after_spans(log, spans[..at]), terms) }
 }
 
 // Each stage starts as the one before it ends, does its step, and has only spans that may follow.
-pub spec fn is_planned(
-  stages: [Stage],
-  history: [Activity],
-  began: Int,
-  clocks: [Clock],
-  time_off: TimeOff,
-) -> Bool {
+pub spec fn is_planned(stages: [Stage], history: [Activity], terms: Terms) -> Bool {
   every at, stage in stages {
     log = after_stages(history, stages[..at])
-    stage.start == began + log.size
-      and does_its_step(stage, time_off)
-      and may_all_follow(stage.spans, log, began, clocks, time_off)
+    stage.start == terms.began + log.size
+      and does_its_step(stage, terms.time_off)
+      and may_all_follow(stage.spans, log, terms)
   }
 }
 

@@ -1,7 +1,8 @@
 // Steps in safety.stet's proof that no plan takes a driver past a limit.
-import ./rules { Activity, Clock, TimeOff, reading }
+import ./rules { Activity, Clock, reading }
 import ./schedule {
-  Span, Stage, after_spans, after_stages, extended, is_legal_drive, is_planned, may_all_follow,
+  Span, Stage, Terms, after_spans, after_stages, extended, is_legal_drive, is_planned,
+  may_all_follow,
 }
 
 // Each minute of driving from index `first` on ends with every clock within its limit.
@@ -14,45 +15,25 @@ pub spec fn is_legal_from(first: Int, log: [Activity], clocks: [Clock]) -> Bool 
 }
 
 // What each span of a plan promises about its own minutes holds of the whole log.
-pub proof fn stages_are_legal(
-  stages: [Stage],
-  history: [Activity],
-  began: Int,
-  clocks: [Clock],
-  time_off: TimeOff,
-) {
-  require is_planned(stages, history, began, clocks, time_off)
-  claim is_legal_from(history.size, after_stages(history, stages), clocks)
+pub proof fn stages_are_legal(stages: [Stage], history: [Activity], terms: Terms) {
+  require is_planned(stages, history, terms)
+  claim is_legal_from(history.size, after_stages(history, stages), terms.clocks)
 
   if stages.last() is some(last) {
     earlier = stages[..stages.size - 1]
-    stages_are_legal(earlier, history, began, clocks, time_off)
-    spans_stay_legal(
-      history.size,
-      last.spans,
-      after_stages(history, earlier),
-      began,
-      clocks,
-      time_off,
-    )
+    stages_are_legal(earlier, history, terms)
+    spans_stay_legal(history.size, last.spans, after_stages(history, earlier), terms)
   }
 }
 
-proof fn spans_stay_legal(
-  first: Int,
-  spans: [Span],
-  log: [Activity],
-  began: Int,
-  clocks: [Clock],
-  time_off: TimeOff,
-) {
-  require is_legal_from(first, log, clocks), may_all_follow(spans, log, began, clocks, time_off)
-  claim is_legal_from(first, after_spans(log, spans), clocks)
+proof fn spans_stay_legal(first: Int, spans: [Span], log: [Activity], terms: Terms) {
+  require is_legal_from(first, log, terms.clocks), may_all_follow(spans, log, terms)
+  claim is_legal_from(first, after_spans(log, spans), terms.clocks)
 
   if spans.last() is some(last) {
     earlier = spans[..spans.size - 1]
-    spans_stay_legal(first, earlier, log, began, clocks, time_off)
-    minutes_stay_legal(first, after_spans(log, earlier), last.activity, last.length, clocks)
+    spans_stay_legal(first, earlier, log, terms)
+    minutes_stay_legal(first, after_spans(log, earlier), last.activity, last.length, terms.clocks)
   }
 }
 
