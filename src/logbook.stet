@@ -1,38 +1,11 @@
 // A driver's log, with a running reading for each clock, so that adding to it doesn't mean counting
 // the whole log again.
-import ./clock_lemmas {
-  a_minute_adds_only_itself, a_reset_lasts_to_the_end, time_off_would_help, time_off_would_not_help,
-}
+import ./clock_lemmas { a_minute_adds_only_itself, time_off_would_help, time_off_would_not_help }
+import ./gauge { Gauge, is_accurate }
 import ./minutes { Instant, Length, last_instant, longest_length }
-import ./pairing { Pairing, follows }
-import ./rules {
-  Activity, Clock, Rules, TimeOff, counted, first_covered, forbids_driving, is_cleared_by, pair_of,
-  reading, room, settles,
-}
+import ./rules { Activity, Rules, TimeOff, forbids_driving, is_cleared_by, reading, room, settles }
 import ./schedule { Terms, extended }
-import ./split_lemmas { pairs_move_forward }
 import ./timeline { Timeline }
-
-// A clock has counted `used` minutes from index `from` of the log on.
-data Tally { from: Size = 0, used: Size = 0 }
-
-// One clock's state. It covers what's left of the time between the parts of its latest pair, and of
-// the time since. A clock with no split rest has only `since`.
-data Gauge { since: Tally = Tally {}, between: Tally = Tally {}, pairing: Pairing = Pairing() }
-
-fn Gauge.used(self) -> Int { @between.used + @since.used }
-
-spec fn is_accurate(gauge: Gauge, log: [Activity], clock: Clock) -> Bool {
-  from = first_covered(log, clock)
-  pair = pair_of(log, clock)
-  gauge.since.from == max(from, pair.second_end)
-    and gauge.since.used == counted(log, clock, gauge.since.from, log.size)
-    and gauge.between.used == counted(log, clock, from, max(from, pair.second_start))
-    and match clock.split {
-      some(split) => gauge.between.from == from and follows(gauge.pairing, log, split)
-      none => true
-    }
-}
 
 pub type Logbook {
   pub readonly rules: Rules,
@@ -49,7 +22,7 @@ pub type Logbook {
 pub fn Logbook.new(take rules: Rules, began: Instant) -> Logbook {
   claim result.rules == old rules and result.began == began and result.log.is_empty()
 
-  gauges = List.filled(rules.clocks.size, Gauge {})
+  gauges = List.filled(rules.clocks.size, Gauge())
   Logbook { rules, began, log: proof_only([]), timeline: Timeline(), gauges }
 }
 
@@ -125,8 +98,7 @@ pub fn Logbook.is_too_short_for(self, index: Int) -> Bool {
   require 0 <= index < @rules.clocks.size
   claim result == not settles(@log, @rules.clocks[index])
 
-  is_window_covered = @rules.clocks[index].window is some(window) and window <= @timeline.size()
-  @gauges[index].since.from == 0 and not is_window_covered
+  not @gauges[index].is_settled(@timeline, @rules.clocks[index])
 }
 
 // What a clock would show after `length` more minutes of one activity.
@@ -137,74 +109,4 @@ fn Logbook.used_after(self, index: Int, activity: Activity, length: Length) -> I
   var gauge = copy @gauges[index]
   gauge.advance(@timeline, @rules.clocks[index], activity, length)
   gauge.used()
-}
-
-// Moves the gauge on from the end of `past`, by `length` minutes of one activity.
-fn Gauge.advance(edit self, past: Timeline, clock: Clock, activity: Activity, length: Length) {
-  proved require is_accurate(self, past.log, clock)
-  claim is_accurate(self, extended(past.log, activity, length), clock)
-
-  start = past.size()
-  end = start + length
-  var oldest = if clock.window is some(window) { end - window } else { 0 }
-  if clock.reset_by.any(rest => past.would_complete(rest, activity, length)) {
-    oldest = end
-  } else {
-    proof a_reset_lasts_to_the_end(past.log, clock, activity, length)
-  }
-
-  if clock.split is some(split) {
-    proof pairs_move_forward(past.log, split, activity, length)
-    pairing = @pairing.after(split, activity, end)
-    @between = @between_after(past, clock, oldest, pairing)
-    prove extended(past.log, activity, length)[..start] == past.log
-    prove @between.from == first_covered(extended(past.log, activity, length), clock)
-    @pairing = pairing
-    oldest = max(oldest, pairing.second_end)
-  }
-
-  from = max(@since.from, oldest)
-  kept = if from < start { @since.used - past.count(clock.counts, @since.from, from) } else { 0 }
-  added = if clock.counts.has(activity) { end - max(from, start) } else { 0 }
-  proof extending_adds_to_a_count(past.log, clock.counts, from, activity, length)
-  @since = Tally { from, used: kept + added }
-}
-
-// The tally between the parts of `pairing`'s pair, without any minutes before `oldest`. It's only
-// counted afresh for a new pair.
-fn Gauge.between_after(self, past: Timeline, clock: Clock, oldest: Int, pairing: Pairing) -> Tally {
-  proved require max(@pairing.second_start, pairing.second_start) <= past.log.size,
-    oldest <= 2 * longest_length
-  proved require @between.used
-    == counted(past.log, clock, @between.from, max(@between.from, @pairing.second_start))
-  claim result.from == max(max(@between.from, oldest), pairing.first_end)
-  claim result.used == counted(past.log, clock, result.from, max(result.from, pairing.second_start))
-
-  from = max(max(@between.from, oldest), pairing.first_end)
-  used = if from >= pairing.second_start {
-    0
-  } else if pairing.second_start == @pairing.second_start {
-    @between.used - past.count(clock.counts, @between.from, from)
-  } else {
-    past.count(clock.counts, from, pairing.second_start)
-  }
-
-  Tally { from, used }
-}
-
-proof fn extending_adds_to_a_count(
-  log: [Activity],
-  counts: [Activity],
-  from: Int,
-  activity: Activity,
-  length: Int,
-) {
-  require length >= 0, 0 <= from <= log.size + length
-  claim extended(log, activity, length)[from..].count(done => counts.has(done))
-    == log[min(from, log.size)..].count(done => counts.has(done))
-      + if counts.has(activity) { log.size + length - max(from, log.size) } else { 0 }
-
-  if length > 0 and from < log.size + length {
-    extending_adds_to_a_count(log, counts, from, activity, length - 1)
-  }
 }

@@ -1,4 +1,4 @@
-import ./rules { Rest }
+import ./rules { Clock, Rest }
 import ./split { SplitRest }
 
 const pause = Rest { name: "pause", length: 30, activities: [:off, :wait] }
