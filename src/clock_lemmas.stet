@@ -59,7 +59,7 @@ pub proof fn a_minute_adds_only_itself(log: [Activity], clock: Clock, activity: 
 
   later = log + [activity]
   prove extended(log, activity, 1) == later
-  if clock.split is some(split) { pairs_move_forward(log, split, activity, 1) }
+  if clock.reset_by.split is some(split) { pairs_move_forward(log, split, activity, 1) }
   prove first_covered(later, clock) >= first_covered(log, clock)
 }
 
@@ -97,7 +97,7 @@ proof fn a_minute_off_would_not_help(log: [Activity], clock: Clock, time_off: Ti
   prove last_reset(later, clock) == last_reset(log, clock)
   prove pair_of(sooner, clock) == pair_of(log, clock)
   prove pair_of(later, clock) == pair_of(rested, clock)
-  if clock.split is some(split) and ends_with_pair(rested, split) {
+  if clock.reset_by.split is some(split) and ends_with_pair(rested, split) {
     // What's between the parts stays, and there's no window to take it off.
     prove would_pair(log, split, time_off) and clock.window is none
     prove reading(later, clock) == kept_by_pair(log, clock, split) + clock.limit - room(clock)
@@ -132,9 +132,11 @@ proof fn a_minute_off_would_not_help(log: [Activity], clock: Clock, time_off: Ti
 // the clock's window and each of its rests' lengths.
 pub proof fn time_off_would_help(log: [Activity], clock: Clock, length: Int, time_off: TimeOff) {
   require is_cleared_by(log, clock, time_off)
-  require every rest in clock.reset_by { rest.length <= length }
+  require every rest in clock.reset_by.ordinary { rest.length <= length }
   require if clock.window is some(window) { window <= length }
-  require if clock.split is some(split) { max(split.total, split.sleeper else 0) <= length }
+  require if clock.reset_by.split is some(split) {
+    max(split.total, split.sleeper else 0) <= length
+  }
 
   claim not forbids_driving(extended(log, time_off, length), clock)
   claim reading(extended(log, time_off, length), clock) <= room(clock)
@@ -142,9 +144,9 @@ pub proof fn time_off_would_help(log: [Activity], clock: Clock, length: Int, tim
   rested = extended(log, time_off, length)
   a_minute_adds_only_itself(extended(log, time_off, length), clock, :drive)
   ends_with_its_extension(log, time_off, length)
-  if clock.reset_by.first_where(rest => rest.activities.has(time_off)) is some(rest) {
+  if clock.reset_by.ordinary.first_where(rest => rest.activities.has(time_off)) is some(rest) {
     prove ends_with_reset(rested, clock)
-  } else if clock.split is some(split) and would_pair(log, split, time_off) {
+  } else if clock.reset_by.split is some(split) and would_pair(log, split, time_off) {
     a_reset_lasts_to_the_end(log, clock, time_off, length)
     a_stretch_goes_on(log, split, time_off, length)
     sleep_goes_on(log, time_off, length)

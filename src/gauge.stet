@@ -24,7 +24,7 @@ pub spec fn is_accurate(gauge: Gauge, log: [Activity], clock: Clock) -> Bool {
   gauge.since.from == max(from, pair.second_end)
     and gauge.since.used == counted(log, clock, gauge.since.from, log.size)
     and gauge.between.used == counted(log, clock, from, max(from, pair.second_start))
-    and match clock.split {
+    and match clock.reset_by.split {
       some(split) => gauge.between.from == from and follows(gauge.pairing, log, split)
       none => gauge.pairing.second_end == 0
     }
@@ -54,7 +54,7 @@ pub fn Gauge.advance(edit self, past: Timeline, clock: Clock, activity: Activity
   claim is_accurate(self, extended(past.log, activity, length), clock)
 
   cutoff = cutoff_after(past, clock, activity, length)
-  if clock.split is some(split) {
+  if clock.reset_by.split is some(split) {
     proof pairs_move_forward(past.log, split, activity, length)
     pairing = @pairing.after(split, activity, past.size() + length)
     @between = @between_after(past, clock, cutoff, pairing)
@@ -74,7 +74,7 @@ fn cutoff_after(past: Timeline, clock: Clock, activity: Activity, length: Length
     == max(last_reset(later, clock), later.size - (clock.window else later.size))
 
   end = past.size() + length
-  if clock.reset_by.any(rest => past.would_complete(rest, activity, length)) { return end }
+  if clock.reset_by.ordinary.any(rest => past.would_complete(rest, activity, length)) { return end }
   proof a_reset_lasts_to_the_end(past.log, clock, activity, length)
   if clock.window is some(window) and window < end { end - window } else { 0 }
 }

@@ -1,11 +1,23 @@
-import ./rules { Clock, Rest }
+import ./rules { Clock, Resets, Rest }
 import ./split { SplitRest }
 
 const pause = Rest { name: "pause", length: 30, activities: [:off, :wait] }
 const sleep = Rest { name: "sleep", length: 600, activities: [:off] }
 
-const stint = Clock { name: "stint", limit: 480, counts: [:drive], reset_by: [pause] }
-const duty = Clock { name: "duty", limit: 660, counts: [:drive, :work], reset_by: [sleep] }
+const stint = Clock {
+  name: "stint",
+  limit: 480,
+  counts: [:drive],
+  reset_by: Resets { ordinary: [pause] },
+}
+
+const duty = Clock {
+  name: "duty",
+  limit: 660,
+  counts: [:drive, :work],
+  reset_by: Resets { ordinary: [sleep] },
+}
+
 const rolling = Clock { name: "rolling", limit: 60, counts: [:drive], window: 100 }
 
 fn logbook_after(clocks: [Clock], spans: [(Activity, Int)]) -> Logbook {
@@ -43,7 +55,7 @@ test "minutes leave a window one at a time" {
 }
 
 test "minutes from before a reset don't leave the window a second time" {
-  clock = Clock { ..rolling, reset_by: [pause] }
+  clock = Clock { ..rolling, reset_by: Resets { ordinary: [pause] } }
   expect logbook_after([clock], [(:drive, 60), (:off, 30), (:drive, 50)]).readings() == [50]
 }
 
@@ -65,13 +77,19 @@ test "a log is too short for a clock until it has a reset or fills the window" {
 }
 
 const halves = SplitRest { name: "halves", total: 40, activities: [:off], part: 10 }
-const shift = Clock { name: "shift", limit: 840, counts: [:drive, :work, :off], split: halves }
+
+const shift = Clock {
+  name: "shift",
+  limit: 840,
+  counts: [:drive, :work, :off],
+  reset_by: Resets { split: halves },
+}
 
 // A pair is complete after the last of these, with 30 minutes between its parts.
 const paired: List<(Activity, Int)> = [(:drive, 5), (:off, 15), (:drive, 30), (:off, 25)]
 
 test "a pair leaves only what's between its parts, on only the clocks that name it" {
-  clocks = [shift, Clock { ..shift, split: none }]
+  clocks = [shift, Clock { ..shift, reset_by: Resets {} }]
   expect logbook_after(clocks, paired[..3] + [(Activity.off, 24)]).readings() == [74, 74]
   expect logbook_after(clocks, paired).readings() == [30, 75]
   expect logbook_after(clocks, paired + [(Activity.off, 900), (:work, 2)]).readings() == [32, 977]
@@ -89,7 +107,8 @@ test "a second part's minutes don't leave the window a second time" {
 }
 
 test "a pair doesn't bring back what an ordinary rest dropped" {
-  clock = Clock { ..shift, reset_by: [Rest { name: "check", length: 3, activities: [:work] }] }
+  check = Rest { name: "check", length: 3, activities: [:work] }
+  clock = Clock { ..shift, reset_by: Resets { ordinary: [check], split: halves } }
   spans = [(Activity.off, 15), (:drive, 30), (:work, 3), (:drive, 7), (:off, 25)]
   expect logbook_after([clock], spans).readings() == [7]
 }

@@ -1,6 +1,6 @@
 import ./history { Change, replay }
 import ./minutes { format_length }
-import ./rules { Clock, Rest, Rules }
+import ./rules { Clock, Resets, Rest, Rules }
 import ./split { SplitRest }
 import ./trip { Appointment, Task }
 
@@ -8,14 +8,25 @@ const hour = 60
 const pause = Rest { name: "pause", length: 30, activities: [:off, :wait, :work] }
 const sleep = Rest { name: "sleep", length: 10 * hour, activities: [:off] }
 
-const stint = Clock { name: "stint", limit: 8 * hour, counts: [:drive], reset_by: [pause] }
-const daily = Clock { name: "daily", limit: 11 * hour, counts: [:drive], reset_by: [sleep] }
+const stint = Clock {
+  name: "stint",
+  limit: 8 * hour,
+  counts: [:drive],
+  reset_by: Resets { ordinary: [pause] },
+}
+
+const daily = Clock {
+  name: "daily",
+  limit: 11 * hour,
+  counts: [:drive],
+  reset_by: Resets { ordinary: [sleep] },
+}
 
 const shift = Clock {
   name: "shift",
   limit: 14 * hour,
   counts: [:drive, :work, :wait, :off],
-  reset_by: [sleep],
+  reset_by: Resets { ordinary: [sleep] },
 }
 
 fn stages_of(
@@ -74,7 +85,7 @@ test "a rolling window is waited out, unless a reset comes sooner" {
   rolling = Clock { name: "rolling", limit: 10 * hour, counts: [:drive], window: 24 * hour }
   leg = Task.spend(:drive, 12 * hour)
   expect outline([rolling], [leg]) == "drive 10:00, off 14:00 rolling, drive 2:00"
-  expect outline([Clock { ..rolling, reset_by: [sleep] }], [leg])
+  expect outline([Clock { ..rolling, reset_by: Resets { ordinary: [sleep] } }], [leg])
     == "drive 10:00, off 10:00 rolling, drive 2:00"
 }
 
@@ -82,7 +93,12 @@ test "a clock that no time off clears stops the trip" {
   inspection = Rest { name: "inspection", length: 15, activities: [:work] }
   clock = each(
     Clock { name: "total", limit: hour, counts: [:drive] },
-    Clock { name: "total", limit: hour, counts: [:drive], reset_by: [inspection] },
+    Clock {
+      name: "total",
+      limit: hour,
+      counts: [:drive],
+      reset_by: Resets { ordinary: [inspection] },
+    },
     Clock { name: "total", limit: hour, counts: [:drive, :off], window: 2 * hour },
   )
   expect outline([clock], [:spend(:drive, hour)]) == "drive 1:00"
@@ -131,7 +147,11 @@ test "a forced rest can make the truck late" {
 
 test "a wait shortens the next rest only if the rest lists waiting" {
   tasks = [Task.spend(:drive, 11 * hour), appointment(18 * hour, 18 * hour), :spend(:drive, hour)]
-  lenient = Clock { ..daily, reset_by: [Rest { ..sleep, activities: [:off, :wait] }] }
+  lenient = Clock {
+    ..daily,
+    reset_by: Resets { ordinary: [Rest { ..sleep, activities: [:off, :wait] }] },
+  }
+
   expect outline([daily], tasks) == "drive 11:00, wait 7:00, off 10:00 daily, drive 1:00"
   expect outline([lenient], tasks) == "drive 11:00, wait 7:00, off 3:00 daily, drive 1:00"
 }
@@ -172,7 +192,11 @@ test "driving until the calendar's end fits, even if a rest is under way" {
 }
 
 test "a resting appointment is spent as inserted rests are, and written steps as they say" {
-  either = Clock { ..daily, reset_by: [Rest { ..sleep, activities: [:off, :sleeper] }] }
+  either = Clock {
+    ..daily,
+    reset_by: Resets { ordinary: [Rest { ..sleep, activities: [:off, :sleeper] }] },
+  }
+
   dock = Task.appointment(Appointment { opens: 12 * hour, closes: 12 * hour, is_resting: true })
   tasks = [
     Task.spend(:drive, 11 * hour),
@@ -189,7 +213,11 @@ test "a resting appointment is spent as inserted rests are, and written steps as
 
 test "whether a rest clears a clock can depend on the sleeper" {
   leg = Task.spend(:drive, 12 * hour)
-  bunk = Clock { ..daily, reset_by: [Rest { ..sleep, activities: [:sleeper] }] }
+  bunk = Clock {
+    ..daily,
+    reset_by: Resets { ordinary: [Rest { ..sleep, activities: [:sleeper] }] },
+  }
+
   expect outline([bunk], [leg], :sleeper) == "drive 11:00, sleeper 10:00 daily, drive 1:00"
   expect outline([bunk], [leg], :off) fails :stuck("daily", 660)
 
@@ -207,15 +235,16 @@ const berth = SplitRest {
 }
 
 // Only pairs take time off this clock.
-const paired = Clock { name: "paired", limit: 11 * hour, counts: [:drive], split: berth }
+const paired = Clock {
+  name: "paired",
+  limit: 11 * hour,
+  counts: [:drive],
+  reset_by: Resets { split: berth },
+}
 
 test "a rest ends on completing a pair, unless what's between the parts fills the clock" {
-  clock = Clock {
-    ..daily,
-    reset_by: [Rest { ..sleep, activities: [:off, :sleeper] }],
-    split: berth,
-  }
-
+  night = Rest { ..sleep, activities: [:off, :sleeper] }
+  clock = Clock { ..daily, reset_by: Resets { ordinary: [night], split: berth } }
   dock = Task.spend(:off, 3 * hour)
   expect outline([clock], [:spend(:drive, 1), dock, :spend(:drive, 11 * hour)], :sleeper)
     == "drive 0:01, off 3:00, drive 10:59, sleeper 7:00 daily, drive 0:01"
@@ -289,10 +318,16 @@ fn Sketch.figures(self, unit: Int) -> List<Int> {
     activities: @rest.1.map(stay => activity_of(stay)),
   }
 
-  var clock = Clock { name: "c", limit: 1, counts: copy @counts[..], reset_by: [rest] }
+  var clock = Clock {
+    name: "c",
+    limit: 1,
+    counts: copy @counts[..],
+    reset_by: Resets { ordinary: [rest] },
+  }
+
   if @window is some(window) { clock.window = 3 * window * unit }
   if @split is some((total, stays, part, sleeper)) {
-    clock.split = SplitRest {
+    clock.reset_by.split = SplitRest {
       name: "s",
       total: max(total, 2 * part) * unit,
       activities: stays.map(stay => activity_of(stay)),

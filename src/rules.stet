@@ -14,16 +14,18 @@ pub type TimeOff = Activity where it is :off | :sleeper
 pub data Rest { name: Text, length: Length, activities: List<Activity> }
   where not activities.has(:drive)
 
+// The rests that a clock's `reset by` line names.
+pub data Resets { ordinary: List<Rest> = [], split: SplitRest? = none }
+
 pub data Clock {
   name: Text,
   limit: Length,
   counts: List<Activity>,
   window: Length? = none,
-  reset_by: List<Rest> = [],  // The ordinary rests that it names.
-  split: SplitRest? = none,
+  reset_by: Resets = Resets {},
 }
 
-pub data Rules { rests: List<Rest> = [], splits: List<SplitRest> = [], clocks: List<Clock> = [] }
+pub data Rules { clocks: List<Clock> }
 
 // Whether the log ends with the whole of this rest.
 pub spec fn ends_with_rest(log: [Activity], rest: Rest) -> Bool {
@@ -32,7 +34,7 @@ pub spec fn ends_with_rest(log: [Activity], rest: Rest) -> Bool {
 }
 
 pub spec fn ends_with_reset(log: [Activity], clock: Clock) -> Bool {
-  any rest in clock.reset_by { ends_with_rest(log, rest) }
+  any rest in clock.reset_by.ordinary { ends_with_rest(log, rest) }
 }
 
 // How long the log was when the clock was last reset, or 0 if it never has been.
@@ -45,7 +47,7 @@ pub spec fn last_reset(log: [Activity], clock: Clock) -> Int {
 
 // The latest complete pair of the clock's split rest, or an empty one at the log's start.
 pub spec fn pair_of(log: [Activity], clock: Clock) -> Pair {
-  match clock.split {
+  match clock.reset_by.split {
     some(split) => last_pair(log, split)
     none => Pair { first_end: 0, second_start: 0, second_end: 0 }
   }
@@ -86,9 +88,9 @@ pub spec fn forbids_driving(log: [Activity], clock: Clock) -> Bool {
 // Whether enough of this time off, in one stretch after the log, is sure to leave room on the clock
 // for a minute of driving.
 pub spec fn is_cleared_by(log: [Activity], clock: Clock, time_off: TimeOff) -> Bool {
-  clock.reset_by.any(rest => rest.activities.has(time_off))
+  clock.reset_by.ordinary.any(rest => rest.activities.has(time_off))
     or (clock.window is not none and not clock.counts.has(time_off))
-    or (clock.split is some(split)
+    or (clock.reset_by.split is some(split)
       and would_pair(log, split, time_off)
       and (clock.window is not none or kept_by_pair(log, clock, split) <= room(clock)))
 }

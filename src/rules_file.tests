@@ -21,16 +21,22 @@ test "reads every part of the language" {
 
   pause = Rest { name: "break", length: 30, activities: [:off, :wait, :work, :sleeper] }
   restart = Rest { name: "restart", length: 2040, activities: [:off, :sleeper] }
-  stint = Clock { name: "stint", limit: 480, counts: [:drive], reset_by: [pause] }
+  stint = Clock {
+    name: "stint",
+    limit: 480,
+    counts: [:drive],
+    reset_by: Resets { ordinary: [pause] },
+  }
+
   cycle = Clock {
     name: "cycle",
     limit: 4200,
     counts: [:drive, :work],
     window: 11_520,
-    reset_by: [restart, pause],
+    reset_by: Resets { ordinary: [restart, pause] },
   }
 
-  expect parse(text) == Rules { rests: [pause, restart], clocks: [stint, cycle] }
+  expect parse(text) == Rules { clocks: [stint, cycle] }
   expect parse("\u{feff}" + text.replace("\n", "\r\n")) == parse(text)
 }
 
@@ -40,8 +46,9 @@ test "a list with off includes the sleeper, but not the other way round" {
     ("sleeper, off", [Activity.sleeper, :off][..]),
     ("sleeper, wait", [Activity.sleeper, :wait][..]),
   )
-  rules = parse("rest a is 1h of {listed}\nclock b\nlimit 1h\ncounts {listed}")
-  expect rules.rests[0].activities == meant and rules.clocks[0].counts == meant
+  clock =
+    parse("rest a is 1h of {listed}\nclock b\nlimit 1h\ncounts {listed}\nreset by a").clocks[0]
+  expect clock.reset_by.ordinary[0].activities == meant and clock.counts == meant
 }
 
 test mistake {
@@ -105,8 +112,8 @@ test "reads a split rest, with or without sleeper time, beside ordinary rests" {
       reset by split, night, split
     """).clocks[0]
 
-  expect clock.reset_by == [Rest { name: "night", length: 600, activities: [:sleeper] }]
-  expect clock.split
+  expect clock.reset_by.ordinary == [Rest { name: "night", length: 600, activities: [:sleeper] }]
+  expect clock.reset_by.split
     == SplitRest { name: "split", total: 540, activities: [:off, :sleeper], part: 120, sleeper }
 }
 

@@ -41,7 +41,7 @@ pub proof fn no_stretch_is_over_a_limit(
   require if clock.window is some(window) { to - from <= window }
   require every end in (from + 1)..=to {
     not ends_with_reset(after_stages(history, stages)[..end], clock)
-      and not (clock.split is some(split)
+      and not (clock.reset_by.split is some(split)
         and ends_with_pair(after_stages(history, stages)[..end], split))
   }
 
@@ -51,7 +51,7 @@ pub proof fn no_stretch_is_over_a_limit(
   log = after_stages(history, stages)[..to]
   stages_are_legal(stages, history, terms)
   last_reset_is_a_reset(log, clock)
-  if clock.split is some(split) { last_pair_is_a_pair(log, split) }
+  if clock.reset_by.split is some(split) { last_pair_is_a_pair(log, split) }
   prove reading(log, clock) <= clock.limit
 
   // The clock covers the whole stretch, so its reading includes all of it.
@@ -110,7 +110,7 @@ pub proof fn only_listed_activities_reset(
   activity: Activity,
   length: Int,
 ) {
-  require every rest in clock.reset_by { not rest.activities.has(activity) }
+  require every rest in clock.reset_by.ordinary { not rest.activities.has(activity) }
   claim last_reset(extended(log, activity, length), clock) == last_reset(log, clock)
 
   if length > 0 {
@@ -125,14 +125,14 @@ pub proof fn only_listed_activities_pair(
   activity: Activity,
   length: Int,
 ) {
-  require if clock.split is some(split) { not split.activities.has(activity) }
+  require if clock.reset_by.split is some(split) { not split.activities.has(activity) }
   claim pair_of(extended(log, activity, length), clock) == pair_of(log, clock)
 }
 
 // After driving, a pause that's shorter than all of a clock's rests doesn't reset it.
 pub proof fn a_short_pause_resets_nothing(log: [Activity], clock: Clock, pause: [Activity]) {
   require log.last() == :drive
-  require every rest in clock.reset_by { pause.size < rest.length }
+  require every rest in clock.reset_by.ordinary { pause.size < rest.length }
 
   claim not ends_with_reset(log + pause, clock)
 }
@@ -180,7 +180,7 @@ pub proof fn a_settled_clock_hides_nothing(
   resets_are_kept([], history, trip, clock)
   log = history + trip
   resets_are_kept(unknown, log, [], clock)
-  if clock.split is some(split) {
+  if clock.reset_by.split is some(split) {
     later_time_keeps_pairs(history, trip, split)
     earlier_time_keeps_pairs(unknown, log, split)
   }
@@ -202,5 +202,5 @@ pub proof fn an_unsettled_clock_may_hide_driving(history: [Activity], clock: Clo
   claim reading([Activity.drive] + history, clock) == reading(history, clock) + 1
 
   driving_first_adds_no_reset(history, clock)
-  if clock.split is some(split) { driving_first_adds_no_pair(history, split) }
+  if clock.reset_by.split is some(split) { driving_first_adds_no_pair(history, split) }
 }

@@ -46,7 +46,7 @@ pub spec fn has_pair(
 // the clock loses nothing in it but the one minute that may leave its window.
 pub proof fn only_a_pair_takes_time_off(log: [Activity], clock: Clock, activity: Activity) {
   require not ends_with_reset(log + [activity], clock)
-  require if clock.split is some(split) {
+  require if clock.reset_by.split is some(split) {
     every first in 0..log.size {
       every first_end in 0..log.size {
         every second in 0..=log.size {
@@ -61,7 +61,7 @@ pub proof fn only_a_pair_takes_time_off(log: [Activity], clock: Clock, activity:
   claim reading(log + [activity], clock) >= reading(log, clock) + gained - may_leave
 
   later = log + [activity]
-  if clock.split is some(split) and ends_with_pair(later, split) {
+  if clock.reset_by.split is some(split) and ends_with_pair(later, split) {
     finds_only_real_pairs(later, split)
   }
 
@@ -83,14 +83,14 @@ pub proof fn a_pair_keeps_what_is_between(
   first_end: Int,
   second: Int,
 ) {
-  require clock.split is some(split) and has_pair(log, split, first, first_end, second)
+  require clock.reset_by.split is some(split) and has_pair(log, split, first, first_end, second)
 
   spec oldest = max(last_reset(log, clock), log.size - (clock.window else log.size))
   claim reading(log, clock) == log[min(max(first_end, oldest), second)..second].count(
     activity => clock.counts.has(activity)
   )
 
-  if clock.split is some(split) { finds_every_pair(log, split, first, first_end, second) }
+  if clock.reset_by.split is some(split) { finds_every_pair(log, split, first, first_end, second) }
 }
 
 proof fn finds_only_real_pairs(log: [Activity], split: SplitRest) {
