@@ -100,6 +100,8 @@ proof fn a_minute_off_would_not_help(log: [Activity], clock: Clock, time_off: Ti
   if clock.reset_by.split is some(split) and ends_with_pair(rested, split) {
     // What's between the parts stays, and there's no window to take it off.
     prove would_pair(log, split, time_off) and clock.window is none
+
+    // So the clock shows that time, and the minute of driving if it counts driving.
     prove reading(later, clock) == kept_by_pair(log, clock, split) + clock.limit - room(clock)
   } else {
     // The minute off drops nothing. If it pushes a minute out of the window, it's counted instead.
@@ -109,7 +111,6 @@ proof fn a_minute_off_would_not_help(log: [Activity], clock: Clock, time_off: Ti
       or (first_covered(later, clock) == from + 1 and clock.counts.has(time_off))
     moved = first_covered(later, clock)
     pair = pair_of(log, clock)
-    prove later[..log.size] == log and sooner[..log.size] == log
     if from < log.size {
       prove reading(sooner, clock)
         == counted(log, clock, from, max(from, pair.second_start))
@@ -154,6 +155,7 @@ pub proof fn time_off_would_help(log: [Activity], clock: Clock, length: Int, tim
     prove reading(rested, clock)
       == if clock.window is none { kept_by_pair(log, clock, split) } else { 0 }
   } else {
+    // The window now holds only this time off, which the clock doesn't count.
     prove counted(rested, clock, first_covered(rested, clock), rested.size) == 0
   }
 }

@@ -58,9 +58,13 @@ pub fn Gauge.advance(edit self, past: Timeline, clock: Clock, activity: Activity
     proof pairs_move_forward(past.log, split, activity, length)
     pairing = @pairing.after(split, activity, past.size() + length)
     @between = @between_after(past, clock, cutoff, pairing)
-    prove extended(past.log, activity, length)[..past.log.size] == past.log
-    prove @between.from == first_covered(extended(past.log, activity, length), clock)
     @pairing = pairing
+
+    // The new minutes come after the time between the parts, so counting it in `past` was enough.
+    prove extended(past.log, activity, length)[..past.log.size] == past.log
+
+    // That tally starts at the oldest minute that the clock still covers.
+    prove @between.from == first_covered(extended(past.log, activity, length), clock)
   }
 
   @since = @since_after(past, clock, max(cutoff, @pairing.second_end), activity, length)

@@ -207,7 +207,6 @@ fn drive_until(edit book: Logbook, end: Instant, time_off: TimeOff) -> List<Span
 
   var spans = List<Span>()
   while book.now() < end {
-    invariant adds_spans(book, old book, spans, time_off)
     invariant after_drive_until(book.log, end, terms) == after_drive_until(old book.log, end, terms)
     decreases end - book.now()
 
