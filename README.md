@@ -1,8 +1,85 @@
 # driveclock
 
-Plans a truck trip under a company's overlapping limits on driving and work. It starts from the
-driver's recent history, interrupts each leg wherever a limit requires a rest, and waits for
-appointments. It prints the schedule, the clock that forced each rest, and any missed appointments.
+driveclock tells a dispatcher when a truck will arrive, if its driver keeps to the company's limits
+on driving and work. It starts from what the driver has done lately, interrupts each leg of the trip
+wherever a limit requires a rest, and waits for appointments. It prints the schedule, the limit that
+forced each rest, and any appointments that are missed.
+
+## Planning a trip
+
+The command reads three text files. The ones below are in [examples/](examples).
+
+The safety office writes the **rules**. Each limit is a *clock*, which some activities fill and some
+rests empty. A full clock stops the driver from driving. These rules, in company.rules, are an
+example and not a statement of any law.
+
+```text
+# Any half hour away from the wheel is a break. Only time off duty counts as a longer rest.
+rest break is 30m of off, wait, work
+rest overnight is 10h of off
+rest restart is 34h of off
+
+clock stint
+  limit 8h
+  counts drive
+  reset by break
+
+clock driving
+  limit 11h
+  counts drive
+  reset by overnight
+
+# This counts everything, so it shows the time since the last overnight rest ended.
+clock shift
+  limit 14h
+  counts drive, work, wait, off
+  reset by overnight
+
+clock cycle
+  limit 70h
+  counts drive, work, wait
+  window 8d
+  reset by restart
+```
+
+The **history** says what the driver did before the trip, with a line for each change of activity.
+This is dana.history.
+
+```text
+zone America/Chicago
+2027-02-23 18:00 off
+2027-02-25 06:00 work
+2027-02-25 11:00 drive
+2027-02-25 19:00 off
+2027-02-26 06:00 work
+2027-02-26 10:00 drive
+2027-02-26 18:00 off
+2027-02-27 06:00 drive
+2027-02-27 14:00 work
+2027-02-27 18:00 off
+2027-02-28 07:00 drive
+2027-02-28 15:00 work
+2027-02-28 17:00 off
+```
+
+The dispatcher writes the **trip**, as a start and then a list of steps. This is salt-lake.trip.
+
+```text
+zone America/Chicago
+start 2027-03-01 06:00
+drive 1h "to Joliet"
+appointment from 2027-03-01 07:30 to 2027-03-01 09:00 "Joliet pickup"
+work 45m "loading"
+drive 15h30m "to Denver"
+
+zone America/Denver
+appointment at 2027-03-02 11:00 "Denver drop"
+work 1h "unloading"
+drive 8h "to Salt Lake City"
+appointment by 2027-03-03 17:00 "Salt Lake drop"
+```
+
+To plan it, build the program with the Stet compiler and give it the three files, from this folder:
 
     stet build
     tmp/main examples/company.rules examples/dana.history examples/salt-lake.trip
@@ -34,13 +111,73 @@ Salt Lake drop  Wed 2027-03-03 18:00 CST  Thu 2027-03-04 07:00 CST  MISSED by 13
 Warning: the history stops at Sun 2027-02-28 17:00 CST, and the 13:00 until the trip starts is taken to be off.
 ```
 
-A clock's column shows the time on it at the end of each row. The truck moves in every minute in
-which it may, so no rest is earlier or longer than it has to be. That isn't always the soonest
-arrival: to try a longer rest, add an `off` step to the trip.
+Each row is one activity, and a clock's column shows the time on it at the end of that row. Here the
+cycle reaches its 70 hours on Tuesday afternoon, so Dana has to take 34 hours off and misses the
+Salt Lake drop. The truck moves in every minute in which it may, so no rest is earlier or longer
+than it has to be. The [warning](#warnings) says that the history stops short of the trip.
 
-The second example has a driver who splits the overnight rest, with three hours at a dock and then
-seven in the sleeper. Its `shift` clock leaves out the time at the dock, which also makes a pair
-with the night before.
+| Exit code | Meaning |
+|-|-|
+| 0 | Every appointment is kept. |
+| 1 | An appointment is missed, as it is here. |
+| 2 | A file can't be read, or there's a mistake in it or in the command line. |
+| 3 | The trip [can't be finished](#trips-that-cant-be-finished). |
+| 4 | The output couldn't be written. |
+| 141 | The output went to a pipe that closed early, as with `\| head`. |
+
+## Writing the files
+
+Each file has one statement on a line, and `#` starts a comment. A length is written like `45m`,
+`10h30m` or `8d`. A time is written like `2027-03-01 06:00`, in the zone that the nearest `zone`
+line above it names. In each minute the driver does one of five activities: `drive`, `work`, `wait`,
+`off` or `sleeper`.
+
+Name a zone by its city. `EST`, `CST`, `MST` and `PST` are refused, since they leave out daylight
+saving time. Write `America/New_York` or `America/Denver`, say, or `America/Phoenix` for Arizona.
+
+### Rules
+
+The rules file declares rests and clocks.
+
+| Statement | Meaning |
+|-|-|
+| `rest NAME is LENGTH of ACTIVITY, …` | An unbroken stretch at least this long, in any mix of these activities. Waiting counts only if `wait` is listed. |
+| `rest NAME is LENGTH of ACTIVITY, … in two parts of LENGTH` | A [split rest](#split-rests). It may end `with LENGTH of sleeper`. |
+| `clock NAME` | Begins a clock, which the next lines describe. |
+| `limit LENGTH` | No minute of driving may end with more than this on the clock. |
+| `counts ACTIVITY, …` | The activities that fill it. |
+| `window LENGTH` | Optional. Older minutes than this drop off the clock. |
+| `reset by NAME, …` | Optional. Any of these rests, declared above, empties the clock, and keeps it empty for as long as the rest goes on. The list may also have one split rest. |
+
+A list with `off` includes the sleeper. Listing `sleeper` doesn't include other time off.
+
+A full clock stops only driving. Work and waiting go on, and may take it past its limit.
+
+### Split rests
+
+A split rest is taken in two parts, with other activities between them. This one is from
+[examples/sleeper.rules](examples/sleeper.rules):
+
+    rest split is 10h of off in two parts of 2h with 7h of sleeper
+
+- A *part* is a whole unbroken stretch of the listed activities that lasts at least the part length
+  (2h). Shorter stretches are ignored. It may be in the history, in the trip or in both.
+- A part pairs only with the part just before it. The pair is complete once the second is long
+  enough to be a part, the two add up to the total (10h), and either holds the `with` length (7h) of
+  unbroken sleeper time. The `with` clause is optional, and needs `off` or `sleeper` in the list.
+- Each clock that names the rest then drops everything up to the end of the first part, and all of
+  the second for as long as it goes on. What it counted between them stays. Until then, the second
+  part's minutes count as usual.
+- A second part may be the first of the next pair, and a part that also completed an ordinary rest
+  still pairs. One part alone drops nothing, however long.
+- Ordinary rests and windows work alongside, and nothing dropped ever comes back.
+- A total that's less than twice the part length is refused, even if no clock names the rest.
+
+An inserted rest may end on completing a pair, but goes on if driving is still forbidden.
+
+In [examples/dallas.trip](examples/dallas.trip), Lee splits the overnight rest, with three hours at
+a dock and then seven in the sleeper. The `shift` clock leaves out the time at the dock, which also
+makes a pair with the night before.
 
     tmp/main examples/sleeper.rules examples/lee.history examples/dallas.trip
 
@@ -60,104 +197,24 @@ St. Louis pickup  Mon 2027-03-01 13:30 CST  Mon 2027-03-01 10:30 CST  kept
 Dallas drop       Tue 2027-03-02 09:00 CST  Tue 2027-03-02 07:30 CST  kept
 ```
 
-The exit code is 0 if every appointment is kept, 1 if one is missed, 2 for a mistake in the input,
-3 if the trip can't be finished, and 4 if the output couldn't be written. A pipe that closes early,
-as with `| head`, ends it quietly with 141.
-
-## The language
-
-Each file has one statement on a line, and `#` starts a comment. A length is written like `45m`,
-`10h30m` or `8d`. A time is written like `2027-03-01 06:00`, in the zone that the nearest `zone`
-line above it names. In each minute the driver does one of five activities: `drive`, `work`, `wait`,
-`off` or `sleeper`.
-
-Name a zone by its city. `EST`, `CST`, `MST` and `PST` are refused, since they leave out daylight
-saving time. Write `America/New_York` or `America/Denver`, say, or `America/Phoenix` for Arizona.
-
-### Rules
-
-    rest restart is 34h of off
-
-    clock cycle
-      limit 70h
-      counts drive, work, wait
-      window 8d
-      reset by restart
-
-| Statement | Meaning |
-|-|-|
-| `rest NAME is LENGTH of ACTIVITY, …` | An unbroken stretch at least this long, in any mix of these activities. Waiting counts only if `wait` is listed. |
-| `rest NAME is LENGTH of ACTIVITY, … in two parts of LENGTH` | A [split rest](#split-rests). It may end `with LENGTH of sleeper`. |
-| `clock NAME` | Begins a clock, which the next lines describe. |
-| `limit LENGTH` | No minute of driving may end with more than this on the clock. |
-| `counts ACTIVITY, …` | The activities that fill it. |
-| `window LENGTH` | Optional. Older minutes than this drop off the clock. |
-| `reset by NAME, …` | Optional. Any of these rests, declared above, empties the clock, and keeps it empty for as long as the rest goes on. The list may also have one split rest. |
-
-A list with `off` includes the sleeper. Listing `sleeper` doesn't include other time off.
-
-A full clock stops only driving. Work and waiting go on, and may take it past its limit.
-[examples/company.rules](examples/company.rules) has four clocks. It isn't a statement of any law.
-
-### Split rests
-
-    rest split is 10h of off in two parts of 2h with 7h of sleeper
-
-- A *part* is a whole unbroken stretch of the listed activities that lasts at least the part length
-  (2h). Shorter stretches are ignored. It may be in the history, in the trip or in both.
-- A part pairs only with the part just before it. The pair is complete once the second is long
-  enough to be a part, the two add up to the total (10h), and either holds the `with` length (7h) of
-  unbroken sleeper time. The `with` clause is optional, and needs `off` or `sleeper` in the list.
-- Each clock that names the rest then drops everything up to the end of the first part, and all of
-  the second for as long as it goes on. What it counted between them stays. Until then, the second
-  part's minutes count as usual.
-- A second part may be the first of the next pair, and a part that also completed an ordinary rest
-  still pairs. One part alone drops nothing, however long.
-- Ordinary rests and windows work alongside, and nothing dropped ever comes back.
-- A total that's less than twice the part length is refused, even if no clock names the rest.
-
-An inserted rest is one stretch. It may end on completing a pair, but goes on if driving is still
-forbidden. If no length of it would let the driver go on with a leg, the trip is refused.
-
 ### History
 
-Each line is a change of activity. It lasts until the next, and the last one until the trip starts.
+Each timed line is a change of activity. It lasts until the next, and the last one lasts until the
+trip starts, however long that is. Every clock is taken to be empty where the history begins, with
+no rest under way and no earlier part of a split rest.
 
-    zone America/Chicago
-    2027-02-28 07:00 drive
-    2027-02-28 15:00 off
-
-For each clock, go back through a rest that resets it, a complete pair of its split rest, or its
-whole window. Otherwise the schedule ends with a warning that the clock was taken to be empty where
-the history begins.
-
-If the last timed line is earlier than the trip's start, even by a minute, the schedule ends with a
-warning that says from when, for how long and as what that time was counted, as in the example. An
-old file could otherwise credit the driver with a rest that they never had. To confirm a history,
-add a line at the trip's start. It may repeat the activity before it, and there's then no such
-warning:
+So for each clock, go back through a rest that resets it, a complete pair of its split rest, or its
+whole window. Under a split rest, go back to [the beginning of the earliest rest](#limits). Then
+confirm that the history is up to date, with a line at the trip's start. That line may repeat the
+activity before it:
 
     2027-02-28 17:00 off
     2027-03-01 06:00 off
 
-If a clock stops the trip, both kinds of warning follow the error, on standard error.
-
 ### Trip
 
-    zone America/Chicago
-    start 2027-03-01 06:00
-    drive 1h "to Joliet"
-    appointment from 2027-03-01 07:30 to 2027-03-01 09:00 "Joliet pickup"
-    work 45m "loading"
-    drive 15h30m "to Denver"
-
-    zone America/Denver
-    appointment at 2027-03-02 11:00 "Denver drop"
-    work 1h "unloading"
-    drive 8h "to Salt Lake City"
-    appointment by 2027-03-03 17:00 "Salt Lake drop"
-
-The schedule is shown in the zone of `start`. Any step may end with a label in quotes.
+A trip begins with a `zone` line and `start TIME`, and its schedule is shown in that zone. Each
+later line is another `zone` line or a step. Any step may end with a label in quotes.
 
 | Step | Meaning |
 |-|-|
@@ -179,92 +236,108 @@ rests, and that comes out of the step's time. A rest that's under way at that ti
 if it has cleared nothing. If no time off would clear the clock, the driver rests until that time,
 and the trip is refused only if a later leg can't be driven.
 
-A `work until` or `drive until` that gets not one minute of its activity has a warning. These come
-last, in the trip's order, and don't change the exit code. No other step has one.
-
-    Warning: work until Mon 2027-03-01 14:00 CST "loading" is reached at Mon 2027-03-01 15:30 CST, and none of it is done.
-
 Inserted rests are `off`, unless the trip begins `start TIME with sleeper`, which makes them all
 `sleeper`. Written steps keep their own activity. An `appointment at` or `appointment from` may add
 `resting`, before any label. Its wait is then `off` or `sleeper`, as inserted rests are.
 
-If a clock stops a trip that would get a schedule `with sleeper`, even a late one, the error ends
-"; the trip can be finished if it starts with sleeper".
+## Warnings
+
+A schedule may end with three kinds of warning, in this order. They change neither the schedule nor
+the exit code.
+
+1. **The history is too short for a clock,** so that clock may read too low. It covers none of the
+   clock's ordinary rests, no complete pair of its split rest, and less than its window. Time that's
+   assumed after the last line counts as history here.
+2. **The history stops before the trip starts,** even by a minute. The warning says from when, for
+   how long and as what that time was counted. An old file could otherwise credit the driver with a
+   rest that they never had.
+3. **None of a `work until` or `drive until` is done,** because its time had come or because rests
+   took all of it. These are in the trip's order, and no other step has a warning.
+
+## Trips that can't be finished
+
+An inserted rest is one stretch of time off, and never work or waiting. If a clock forbids driving
+in a leg, and no length of that time off would let the driver go on, the trip is refused. There's
+then no schedule, and the error names the clock and the time. If the trip would get a schedule
+`with sleeper`, even a late one, the error ends "; the trip can be finished if it starts with
+sleeper". Any warnings about the history follow it, on standard error.
+
+A trip is also refused if it would run past the end of the calendar, in the year 9999.
+
+## Limits
+
+- **A short history can make a clock read too high, with no warning.** Under a split rest, a history
+  should go back to the beginning of its earliest rest. Otherwise that rest may lack the length or
+  the sleeper time to make a pair, which can force a needless rest or a refusal.
+- **The zone data is built in,** so a change of law needs a build with newer data. A zone such as
+  `Etc/GMT+7` has no summer time, so in July it's an hour behind Denver.
+- **A slip that leaves a valid file isn't caught.** A day that's missing from a history can look
+  like a restart. Writing `34m` for `34h`, or leaving `drive` out of `counts`, can switch a limit
+  off. The schedule then looks better than it is.
+- **The schedule isn't always the soonest one.** A few minutes of driving that a window frees can
+  break a nearly complete restart, and cost more than a day. The dispatcher can write the longer
+  rest into the trip, as an `off` step. An earlier or longer rest may also save a refused trip.
+- **A mistyped year can be slow.** Legs, `drive until` steps and their rests take a few seconds to
+  plan for each century that they cover, and each row takes about 0.6 KB. A refusal that blames a
+  clock takes as long as planning the trip with the sleeper. The length of a history's line or of
+  any other step costs nothing.
 
 ## What's proved and what's tested
 
-The proofs take the history to be true and whole: every clock is empty where it begins, and its last
-line lasts until the trip starts. If that isn't so, a clock may read too low, which the warnings are
-for. It may also read too high, with no warning, if the history leaves out some of a rest. That can
-force a needless rest, or a refusal.
+Stet's compiler proves the following for every input. The proofs are about the rules, history and
+trip as they were read, and they take the history to be true and whole.
 
-These are proved of every plan, for the rules, history and steps as they were read:
+**Every schedule keeps the rules.** No planned minute of driving ends with a clock past its limit,
+counting the history. Each clock's figures follow the rules above for rests, split rests and
+windows. So a rest lowers only the clocks that name it, and only once it's complete. Waiting is rest
+only where a rest lists it, and time that has been dropped never comes back.
 
-- No planned minute of driving ends with a clock past its limit, counting the history.
-- Each clock's figures follow the rules above. An ordinary rest resets only the clocks that name it,
-  once it has lasted its full length. Waiting counts toward a rest only if that rest lists `wait`.
-- A split rest lowers only the clocks that name it, and only once a pair is complete. From then to
-  the end of the second part, such a clock shows exactly what it counted between the parts, less
-  what an ordinary rest or its window has dropped.
-- Dropped time never comes back: a clock gains at most one minute in each minute.
-- The steps are done in order with no gaps, and the pieces of a leg add up to its driving time.
-- A step with `until` ends exactly at its time, or has no row if that has already come. Planning
-  never gives up during one. The driver does its activity throughout, except that inserted rests may
-  take some or all of a `drive until`.
-- An inserted rest names exactly the clocks that forbid driving as it begins, and one of them
-  forbids driving in each of its minutes.
-- Inserted rests and the waits of resting appointments are `sleeper` if the trip starts
-  `with sleeper`. Otherwise they're `off`, and only a `sleeper` step puts the driver in the sleeper.
-- Nothing after an appointment starts before it opens, and an appointment counts as missed exactly
-  when the truck arrives after it closes.
+**Every schedule does what the trip asks.** The steps are done in order with no gaps, and the pieces
+of a leg add up to its driving time. A step with `until` ends exactly at its time, or has no row if
+that has already come, and it never stops the trip. Nothing after an appointment starts before it
+opens, and it counts as missed exactly when the truck arrives after it closes.
 
-These are proved of a trip that can't be finished as written. It may still be possible with an
-earlier or longer rest, with the other kind of time off, or with a rest of work or waiting, which
-the planner never inserts. Here "time off" is the kind that the trip inserts, `off` or `sleeper`.
+**No rest is inserted without need.** An inserted rest names exactly the clocks that forbid driving
+as it begins, and one of them forbids driving in each of its minutes. Inserted rests and resting
+appointments are `sleeper` if the trip starts `with sleeper`, and otherwise `off`.
 
-- Planning always ends. It gives up exactly when the trip wouldn't be over by the calendar's end, in
-  the year 9999, for a driver who drives whenever the clocks allow and takes time off when they don't.
-- If it blames a clock, the trip does reach the time that it gives, with driving still to do. That
-  clock forbids driving then, and no length of time off, in one stretch, would let the driver go on.
-- If it blames the calendar, what's left of a step wouldn't fit even with no more rests. In that
-  step, the driver was only made to rest for clocks that time off does clear.
+**A refusal is true.** Planning always ends. It gives up exactly when the trip wouldn't be over by
+the calendar's end, for a driver who drives whenever the clocks allow and otherwise takes the trip's
+kind of time off. If it blames a clock, the trip reaches the time that it gives with driving still
+to do, that clock forbids driving then, and no length of that time off would let the driver go on.
+The sleeper is then advised exactly when it would finish the trip. If it blames the calendar, what's
+left of a step wouldn't fit even with no more rests.
 
-These are proved of the command:
+**Each warning is given exactly when it's described above.** A schedule ends with its warnings, in
+their order, and a refusal that blames a clock has those about the history. The warning of assumed
+time is for exactly the minutes that were assumed, and their activity. If a clock gets no warning,
+nothing that the driver did before the history can make it read too low.
 
-- It prints the report of such a plan, for the rules, history and trip that it read. It then exits
-  with 0 if every appointment is kept, and with 1 if not. It exits with 3 exactly when planning
-  gives up.
-- Once it accepts the command line, it fails in only two other ways: with 2 if a file can't be read
-  or parsed, and with 4 if writing the output fails. Lost help exits with 4 too.
-- A clock gets a warning unless the history covers one of its ordinary rests, a complete pair of its
-  split rest, or its whole window. Time assumed after the last line counts as history here. If a
-  clock gets no warning, nothing that the driver did before the history can make it read too low.
-- If the history's last timed line is before the trip's start, the report has a warning for exactly
-  the minutes between them, and the activity that the clocks counted then.
-- A step gets a warning exactly when it's a `work until` or `drive until` with no minute of its
-  activity. The report ends with the warnings for clocks, then assumed time, and then steps.
-- A refusal that blames a clock advises the sleeper exactly when the trip could be finished with it.
-  It comes with the warnings about the history that a report would have had.
-- No rest that it accepts includes driving, no split rest's total is less than twice its part length,
-  and no two clocks share a name.
-- No input makes it panic. It can still run out of memory, on a schedule with millions of rows.
+**The command passes these answers on.** It prints the report of such a plan, or the refusal, for
+the files that it read. Once it accepts the command line, it exits with 0 to 4 just as the table
+says. It never accepts a rest that includes driving, a split rest whose total is less than twice its
+part length, or two clocks with one name. No input makes it panic, though it can run out of memory
+on a schedule with millions of rows.
 
-The definitions are in src/rules.stet, src/split.stet, src/schedule.stet and src/journey.stet.
-src/safety.stet and src/split_safety.stet restate the main ones as an auditor would.
+**Reading and printing are only tested.** No proof says that the files are read as their authors
+meant, such as that a clock gets the rests that it names, or just which files and command lines are
+accepted. Nor does one say that time zones are converted correctly, or that the tables, warnings,
+errors and help show the right words and figures, with no row left out and nothing added. Besides
+worked examples, the tests run the command on generated files, and compare its answers with those of
+a slow, separate model. That model's limits and rests last minutes, so only the examples have real
+lengths.
 
-Reading and printing are only tested:
+## Working on it
 
-- That the files are read as their authors meant. For example, a clock gets the rests that it names,
-  a list with `off` has the sleeper, and `until`, `with sleeper` and `resting` apply just where
-  they're written.
-- Which files and command lines are accepted. For example, `EST` and `MST` are the only names in the
-  time zone database that are refused.
-- That time zones are converted correctly.
-- That the tables, warnings, error messages and help show the right words and figures, with no row
-  left out and nothing added.
+To check a change, run `stet prove --thorough` and then `stet test --thorough --scripts`.
+[NOTES.md](NOTES.md) has the rules that must always hold, and the smaller rules that this page
+leaves out.
 
-src/model.tests runs the command on generated files, and compares its exit code, its errors and all
-of its output but the padding with a slow, separate model. It draws every kind of step, split
-rests, trips with and without the sleeper, labels, three zones, and both stale and confirmed
-histories, on dates that include both changes of daylight saving time and the calendar's end. Its
-limits and rests last minutes, so real lengths are left to the examples in the other tests.
+| In src/ | What's there |
+|-|-|
+| rules.stet, split.stet, schedule.stet and journey.stet | These define a clock's reading, a split rest, a right plan and what a trip comes to. The code is proved against them. |
+| safety.stet and split_safety.stet | These prove that the definitions rule out the harms that matter. Files that end in _lemmas.stet hold steps of proofs. |
+| rules_file.stet, history_file.stet and trip_file.stet | These read the three files. |
+| planner.stet, logbook.stet and gauge.stet | These plan the trip, keep the driver's log and count each clock. |
+| report.stet, warnings.stet and refusal.stet | These word the answer, which main.stet prints. |
+| command/ and model.tests | These test the whole command, by subject and against the slow model. A module's own tests are beside it, and test/run.sh tries the built program. |

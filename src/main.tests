@@ -16,6 +16,13 @@ test "the example of a split rest keeps its appointments" with scenarios {
   expect_answer(sleeper_rules, lee_history, dallas_trip, answer)
 }
 
+const readme: Str = embed "../README.md"
+
+test "README.md shows the examples as they are" {
+  text = each(company_rules, dana_history, salt_lake_trip, salt_lake_schedule, dallas_schedule)
+  expect readme.contains("```text\n{text}```")
+}
+
 test "the help is printed on standard output" with scenarios {
   stdout = """
     usage: driveclock RULES HISTORY TRIP
